@@ -1,0 +1,27 @@
+fn texts(contents: Str) -> List<Text> { cut(contents).map(line => line.text) }
+
+test "each line that isn't blank is an item" {
+  expect texts("Mercury\n\n  Venus \r\n\t\nEarth\rMars") == ["Mercury", "Venus", "Earth", "Mars"]
+  expect texts(each("", "\n \n", "\u{feff}")).is_empty()
+}
+
+test "differences that can't be seen are dropped" {
+  expect texts("\u{feff}cafe\u{301}\u{a0} au\tlait") == ["café au lait"]
+
+  // Files that were joined can have a byte-order mark on any line.
+  expect texts("a\n\u{feff}b\n\u{feff}") == ["a", "b"]
+}
+
+test "a bullet or a number is kept apart from the text" {
+  label = each("-", "*", "•", "1.", "1066.", "12)")
+  expect cut("{label}  Battle of Hastings") == [Line { text: "Battle of Hastings", label }]
+}
+
+test "what only looks like a label stays in the text" {
+  text = each("3.14 is pi", "-40 degrees", "1066 Hastings", "7.", "-", ". dot", "St. Paul")
+  expect cut(text) == [Line { text }]
+}
+
+test "no item is blank" (contents: Text) {
+  expect cut(contents).all(line => not line.text.is_blank())
+}
