@@ -1,0 +1,20 @@
+// A thing to be learned.
+import ./landmarks { Landmark }
+import ./schedule { Day, Schedule }
+
+pub data Item {
+  floor: Size,  // which list it belongs to
+  text: Text,
+  reminder: Text = "",
+  schedule: Schedule? = none,  // none until she has placed it, by seeing it at its landmark
+}
+
+// Each item is kept under its landmark, so a landmark can't hold two.
+pub type Items = Map<Landmark, Item>
+
+pub fn Item.is_new(self) -> Bool { @schedule is none }
+
+pub fn Item.is_due(self, today: Day) -> Bool {
+  schedule = @schedule else return true
+  schedule.is_due(today)
+}

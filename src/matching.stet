@@ -1,0 +1,104 @@
+// Works out which lines of an edited list are already in the house.
+import diff
+import ./item { Items }
+import ./landmarks { Landmark }
+import ./material { Line }
+
+pub fn holds(items: Items, landmark: Landmark, floor: Size, text: Str) -> Bool {
+  items.get(landmark) is some(item) and item.floor == floor and item.text == text
+}
+
+// The lines that have been given a landmark so far, looked up either way.
+type Pairing { landmarks: List<Landmark?>, lines: Map<Landmark, Size> }
+  claim every line, found in @landmarks {
+    if found is some(landmark) { @lines.get(landmark) == line }
+  }
+  claim every landmark, line in @lines { line < @landmarks.size and @landmarks[line] == landmark }
+
+// Does nothing if either is spoken for.
+fn Pairing.offer(edit self, line: Size, landmark: Landmark) {
+  require line < @landmarks.size
+
+  if @landmarks[line] is none and not @lines.has(landmark) {
+    @landmarks[line] = landmark
+    @lines[landmark] = line
+  }
+}
+
+// The landmarks of a floor's items, by their text. Those on `route` are listed first as well, so
+// that they're preferred to items that were put away.
+fn index_by_text(items: Items, floor: Size, route: [Landmark]) -> Map<Text, List<Landmark>> {
+  claim every landmark, item in items {
+    if item.floor == floor { result.get(item.text) is some(same) and same.has(landmark) }
+  }
+
+  var index = Map<Text, List<Landmark>>()
+  for landmark in route { index.get_or_insert(items[landmark].text, []).push(landmark) }
+  for landmark, item in items {
+    if item.floor == floor { index.get_or_insert(item.text, []).push(landmark) }
+  }
+
+  index
+}
+
+// Returns the landmark that each line already has on this floor, or none for a line that's new.
+// `route` is the list as it was.
+pub fn find_landmarks(
+  items: Items,
+  floor: Size,
+  route: [Landmark],
+  lines: [Line],
+) -> List<Landmark?> {
+  claim result.size == lines.size
+  claim every at, found in result {
+    if found is some(landmark) { holds(items, landmark, floor, lines[at].text) }
+  }
+
+  claim every a in 0..result.size {
+    every b in 0..a { result[a] is none or result[a] != result[b] }
+  }
+
+  // A line is new only if every item with its text has gone to another line.
+  claim every at, found in result {
+    every landmark, item in items {
+      if found is none and item.floor == floor and item.text == lines[at].text {
+        result.has(landmark)
+      }
+    }
+  }
+
+  var pairing = Pairing { landmarks: List.filled(lines.size, none), lines: Map() }
+
+  // Lines that are still in the same order go first, so that each copy of a refrain is known by
+  // its neighbors.
+  old_texts = route.map(landmark => items[landmark].text)
+  for change in diff.items(old_texts, lines.map(line => line.text)) {
+    if change is :same(before, at) and holds(items, route[before], floor, lines[at].text) {
+      pairing.offer(at, route[before])
+    }
+  }
+
+  // That leaves the lines that were moved, or were taken out and have come back.
+  index = index_by_text(items, floor, route)
+  for at, line in lines {
+    invariant every done in 0..at {
+      every landmark, item in items {
+        if pairing.landmarks[done] is none
+            and item.floor == floor
+            and item.text == lines[done].text {
+          pairing.lines.has(landmark)
+        }
+      }
+    }
+
+    if pairing.landmarks[at] is not none { continue }
+    same = index.get(line.text) else continue
+    free = same.find_where(landmark => {
+      not pairing.lines.has(landmark) and holds(items, landmark, floor, line.text)
+    })
+
+    if free is some(position) { pairing.offer(at, same[position]) }
+  }
+
+  pairing.landmarks
+}
