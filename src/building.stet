@@ -1,0 +1,98 @@
+// Gives a list's lines their landmarks, building new ones where they're needed.
+import ./item { Item, Items }
+import ./landmarks { Landmark, Room, room_of, spots_per_room }
+import ./matching { holds }
+import ./material { Line }
+
+// Rooms are furnished at every other spot, starting from this one. That leaves a gap for a line
+// that's added later.
+const first_spot = 1
+
+// A free spot on the way from `previous` to `next`, in a room that one of them is in.
+fn spot_on_the_way(items: Items, previous: Landmark?, next: Landmark?) -> Landmark? {
+  claim if result is some(spot) { not items.has(spot) }
+
+  if previous is some(after) {
+    var end = (room_of(after) + 1) * spots_per_room
+    if next is some(before) and after < before < end { end = before }
+    for spot in after + 1..end {
+      if spot % 2 == first_spot and not items.has(spot) { return spot }
+    }
+
+    if after + 1 < end and not items.has(after + 1) { return after + 1 }
+  }
+
+  before = try next
+  is_free = before % spots_per_room > 0 and not items.has(before - 1)
+  if is_free { before - 1 } else { none }
+}
+
+// Every room before `unbuilt` is known to be in use.
+fn spot_in_new_room(items: Items, edit unbuilt: Room) -> Landmark {
+  claim not items.has(result)
+
+  while items.has(unbuilt * spots_per_room + first_spot) { unbuilt += 1 }
+  unbuilt * spots_per_room + first_spot
+}
+
+// For each line, the first landmark that was found for it or for a later line.
+fn next_found(found: [Landmark?]) -> List<Landmark?> {
+  claim result.size == found.size
+
+  var next = copy found
+  for at in reverse 1..next.size { next[at - 1] = next[at - 1] else next[at] }
+  next
+}
+
+pub spec fn keeps_every_item(before: Items, after: Items) -> Bool {
+  every landmark, item in before { after.get(landmark) == item }
+}
+
+// Walking `route` gives just these lines, in order, each at a different landmark.
+pub spec fn spells_out(items: Items, floor: Size, route: [Landmark], lines: [Line]) -> Bool {
+  route.size == lines.size
+    and (every at, landmark in route { holds(items, landmark, floor, lines[at].text) })
+    and every a in 0..route.size {
+      every b in 0..a { route[a] != route[b] }
+    }
+}
+
+// No line was sent to a new landmark while an item with its text was left off the route.
+pub spec fn reuses_landmarks(before: Items, floor: Size, route: [Landmark], lines: [Line]) -> Bool {
+  every at, line in lines {
+    every landmark, item in before {
+      if item.floor == floor and item.text == line.text {
+        at < route.size and (before.has(route[at]) or route.has(landmark))
+      }
+    }
+  }
+}
+
+// Returns the floor's new route.
+pub fn furnish(edit items: Items, floor: Size, route: [Landmark], lines: [Line]) -> List<Landmark> {
+  claim keeps_every_item(old items, items)
+  claim spells_out(items, floor, result, lines)
+  claim reuses_landmarks(old items, floor, result, lines)
+
+  found = matching.find_landmarks(items, floor, route, lines)
+  next = next_found(found)
+  var built = List<Landmark>(), unbuilt: Room = 0
+  for at, line in lines {
+    invariant keeps_every_item(old items, items)
+    invariant spells_out(items, floor, built, lines[..at])
+    invariant every done in 0..at { found[done] == built[done] or found[done] is none }
+    invariant every done in 0..at { found[done] is not none or not (old items).has(built[done]) }
+
+    if found[at] is some(landmark) {
+      built.push(landmark)
+      continue
+    }
+
+    landmark =
+      spot_on_the_way(items, built.last(), next[at]) else spot_in_new_room(items, edit unbuilt)
+    items[landmark] = Item { floor, text: line.text }
+    built.push(landmark)
+  }
+
+  built
+}
