@@ -1,0 +1,83 @@
+// The house: a floor for each list, and an item at each landmark.
+import ./building { keeps_every_item, reuses_landmarks, spells_out }
+import ./item { Item, Items }
+import ./landmarks { Landmark, Seed }
+import ./material { Line }
+import ./schedule { Answer, Day, Schedule }
+
+// `route` has the landmark of each line of the list, in order, and `labels` has its number or
+// bullet.
+pub data Floor { name: Text, route: List<Landmark> = [], labels: List<Text> = [] }
+  where labels.size == route.size
+
+// An item whose line is removed leaves its floor's route but stays in `items`. So its landmark is
+// never given to another, and it's all still there if the line comes back.
+pub type House {
+  pub readonly seed: Seed,
+  pub readonly floors: List<Floor> = [],
+  pub readonly items: Items = Map(),
+}
+  claim every floor in @floors {
+    every landmark in floor.route { @items.has(landmark) }
+  }
+
+pub fn House.new(seed: Seed) -> House { House { seed } }
+
+pub fn House.find_floor(self, name: Str) -> Size? {
+  @floors.find_where(floor => floor.name == name)
+}
+
+// Makes `lines` the list that has this name, and returns its floor.
+pub fn House.load(edit self, name: Str, lines: [Line]) -> Size {
+  claim result == ((old self).find_floor(name) else old @floors.size)
+  claim result < @floors.size and @floors[result].name == name
+  claim spells_out(@items, result, @floors[result].route, lines)
+
+  // Nothing that was there is moved, changed or lost.
+  claim @seed == old @seed and keeps_every_item(old @items, @items)
+  claim reuses_landmarks(old @items, result, @floors[result].route, lines)
+  claim every at, floor in old @floors { at == result or @floors.get(at) == floor }
+
+  at = @find_floor(name) else @floors.size
+  if at == @floors.size { @floors.push(Floor { name }) }
+  route = building.furnish(edit @items, at, @floors[at].route, lines)
+  @floors[at] = Floor { name, route, labels: lines.map(line => line.label) }
+  at
+}
+
+pub spec fn changes_only(landmark: Landmark, before: House, after: House) -> Bool {
+  after.seed == before.seed and after.floors == before.floors and every other: Landmark {
+    other == landmark or after.items.get(other) == before.items.get(other)
+  }
+}
+
+// Starts the reviews of a new item, now that she has seen it at its landmark.
+pub fn House.place(edit self, landmark: Landmark, today: Day) {
+  require @items.has(landmark) and @items[landmark].is_new()
+
+  claim changes_only(landmark, old self, self)
+  claim @items[landmark] == Item { ..(old @items)[landmark], schedule: Schedule.new(today) }
+
+  @items[landmark].schedule = Schedule.new(today)
+}
+
+pub fn House.set_reminder(edit self, landmark: Landmark, reminder: Str) {
+  require @items.has(landmark)
+
+  claim changes_only(landmark, old self, self)
+  claim @items[landmark] == Item { ..(old @items)[landmark], reminder }
+
+  @items[landmark].reminder = reminder
+}
+
+pub fn House.record(edit self, landmark: Landmark, answer: Answer, today: Day) {
+  require @items.has(landmark) and not @items[landmark].is_new()
+
+  claim changes_only(landmark, old self, self)
+  claim if (old @items)[landmark].schedule is some(before) {
+    @items[landmark] == Item { ..(old @items)[landmark], schedule: before.after(answer, today) }
+  }
+
+  edit item = @items[landmark]
+  item.schedule = item.schedule.map(before => before.after(answer, today))
+}
