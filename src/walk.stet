@@ -1,0 +1,43 @@
+// The routes that she can take through the house.
+import ./house { House }
+import ./landmarks { Landmark }
+import ./schedule { Day }
+
+// A line of one of the lists.
+pub data Stop { floor: Size, line: Size }
+
+pub fn Stop.landmark(self, house: House) -> Landmark { house.floors[@floor].route[@line] }
+
+// Written out from the saved date, so that a slip in `is_due` can't hide behind it.
+spec fn is_waiting(house: House, stop: Stop, today: Day) -> Bool {
+  house.floors.get(stop.floor) is some(floor)
+    and floor.route.get(stop.line) is some(landmark)
+    and house.items.get(landmark) is some(item)
+    and (item.schedule is none or (item.schedule is some(schedule) and schedule.due <= today))
+}
+
+spec fn comes_before(a: Stop, b: Stop) -> Bool {
+  a.floor < b.floor or (a.floor == b.floor and a.line < b.line)
+}
+
+// The suggested walk, past the items that are new or due for review.
+pub fn todays_walk(house: House, today: Day) -> List<Stop> {
+  claim every stop: Stop { result.has(stop) == is_waiting(house, stop, today) }
+  claim every b in 0..result.size {
+    every a in 0..b { comes_before(result[a], result[b]) }
+  }
+
+  var stops = List<Stop>()
+  for at, floor in house.floors {
+    for line, landmark in floor.route {
+      if house.items[landmark].is_due(today) { stops.push(Stop { floor: at, line }) }
+    }
+  }
+
+  stops
+}
+
+// A walk past every line of one list, for practice.
+pub fn whole_floor(house: House, floor: Size) -> List<Stop> {
+  List.filled_by(house.floors[floor].route.size, line => Stop { floor, line })
+}
