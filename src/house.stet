@@ -1,4 +1,5 @@
 // The house: a floor for each list, and an item at each landmark.
+import json { Json }
 import ./building { keeps_every_item, reuses_landmarks, spells_out }
 import ./item { Item, Items }
 import ./landmarks { Landmark, Seed }
@@ -20,6 +21,8 @@ pub type House {
   claim every floor in @floors {
     every landmark in floor.route { @items.has(landmark) }
   }
+
+pub House is Json { is_saved = true }
 
 pub fn House.new(seed: Seed) -> House { House { seed } }
 
