@@ -1,11 +1,18 @@
 // The state of a visit, and what she can do during one. There are no ports here, so the caller
 // says what day it is.
 import ./house { House }
+import ./landmarks { room_of }
 import ./material { Line }
+import ./rooms
+import ./schedule { Answer, Day }
+import ./tour { Tour }
+import ./walk
 
 pub type App {
   pub readonly house: House,
-  pub readonly notice: Text = "",  // what has just happened
+  pub readonly tour: Tour? = none,  // none while she's outside, looking at the house
+  pub readonly notice: Text = "",   // what has just happened
+  pub is_saved: Bool = true,
 }
 
 pub fn App.new(take house: House) -> App { App { house } }
@@ -17,4 +24,43 @@ pub fn App.load(edit self, name: Str, lines: [Line]) {
   @notice.add("{name}: {lines.size - kept} added")
   if before.size > 0 { @notice.add(", {kept} kept, {before.size - kept} put away") }
   @notice.add(". ")
+}
+
+pub fn App.start_todays_walk(edit self, today: Day) {
+  @tour = Tour.start(walk.todays_walk(@house, today), @house)
+  @notice.clear()
+}
+
+pub fn App.leave_walk(edit self) {
+  if @tour.take() is some(tour) { @notice = tour.summary() }
+}
+
+fn App.take_step(edit self, step: fn(edit Tour, edit House)) {
+  edit tour = @tour else panic("she isn't on a walk")
+  @notice.clear()
+  step(edit tour, edit @house)
+  if tour.phase is :over { @leave_walk() }
+}
+
+pub fn App.go_on(edit self) { @take_step((edit tour, edit house) => tour.go_on(house)) }
+pub fn App.go_back(edit self) { @take_step((edit tour, edit house) => tour.go_back(house)) }
+pub fn App.reveal(edit self) { @take_step((edit tour, edit _) => tour.reveal()) }
+
+pub fn App.place(edit self, today: Day) {
+  @take_step((edit tour, edit house) => tour.place(edit house, today))
+  @is_saved = false
+}
+
+fn App.room(self) -> landmarks.Room? { @tour.map(tour => room_of(tour.landmark(@house))) }
+
+pub fn App.answer(edit self, answer: Answer, today: Day) {
+  before = @tour else panic("she isn't on a walk")
+  (floor, room) = (before.stop().floor, room_of(before.landmark(@house)))
+  @take_step((edit tour, edit house) => tour.answer(edit house, answer, today))
+  @is_saved = false
+
+  has_moved_on = @room() is some(next) and next != room
+  if has_moved_on and not rooms.survey(@house, floor, today)[room].is_open {
+    @notice = "The last door stayed shut, so you came round by the back stairs."
+  }
 }

@@ -27,6 +27,7 @@ Options is cli.Cli { files as "FILE", house as "--house FOLDER" }
 
 // How long the program has to finish after a signal such as SIGTERM.
 const time_to_stop = 5s
+const retry_interval = 2s
 
 type Failure { message: LogLine }
 
@@ -57,12 +58,34 @@ fn read_lists(files: [cli.File]) -> Map<Text, List<Line>> {
   lists
 }
 
+// `problem` says why the last save failed, if it did.
+type State { app: App, problem: Text = "" }
+
+// Saves each change at once. If that fails, she can carry on while it's tried again.
+fn autosave(folder: Path, edit state: State) {
+  if not state.app.is_saved and (state.problem.is_empty() or ui.every("retry", retry_interval)) {
+    storage.save(folder, state.app.house) catch e {
+      state.problem = "Not saved: {e.reason}. Trying again."
+      return
+    }
+
+    state.app.is_saved = true
+    state.problem.clear()
+  }
+}
+
 // Takes over the terminal, runs the view until it ends, and then puts the terminal back.
-fn run_on_screen(edit app: App, local: zone.Zone) -> ui.Ending {
+fn run_on_screen(edit state: State, folder: Path, local: zone.Zone) -> ui.Ending {
   (ending, received) = terminal.full_screen(time_to_stop, screen => with ScreenIo = screen.io() {
-    ui.run(edit app, (edit draft, edit provider) => with ui.View = edit provider {
-      view.show(edit draft, local.to_local(Clock.now()).date.day_number())
-    })
+    ui.run(
+      edit state,
+      ui.Options { uses_mouse: false, uses_alt: false },
+      (edit draft, edit provider) => with ui.View = edit provider {
+        today = local.to_local(Clock.now()).date.day_number()
+        view.show(edit draft.app, today, warning: draft.problem)
+        autosave(folder, edit draft)
+      },
+    )
   }) catch e {
     fail Failure { message: "can't use the terminal: {e}" }
   }
@@ -83,7 +106,16 @@ fn run(options: Options) -> ui.Ending {
   var app = App.new(storage.read(folder) else House.new(Seed(Random.below(1 << 16))))
   for name, lines in lists { app.load(name, lines) }
   if not lists.is_empty() { storage.save(folder, app.house) }
-  run_on_screen(edit app, local)
+
+  var state = State { app }
+  ending = run_on_screen(edit state, folder, local)
+  if not state.app.is_saved {
+    storage.save(folder, state.app.house) catch e {
+      fail Failure { message: "your latest work wasn't saved: {e}" }
+    }
+  }
+
+  ending
 }
 
 fn main() -> u8 {

@@ -97,3 +97,38 @@ test "a damaged house is left as it is" with scenarios {
 test "it says so if there's no terminal" with scenarios {
   on_machine(() => expect_refusal("", "can't use the terminal"))
 }
+
+test "each answer is saved at once, and what's recalled is due on a later day" with scenarios {
+  on_machine(() => {
+    program = open("lists/planets.txt", "2 new")
+    press(program, "\r  \r y", "stop 2 of 2")
+    scenarios.wait(1s)
+    scenarios.power_loss()
+    quit(open("", "1 to recall, 0 new"))
+
+    // The screen notices the new day by itself.
+    overnight = open("", "1 to recall")
+    scenarios.move_clock(24h)
+    expect becomes_true(2m, () => screen(overnight).contains("2 to recall"))
+    quit(overnight)
+  })
+}
+
+test "a save that fails is reported and tried again" with scenarios {
+  on_machine(() => {
+    program = open("lists/planets.txt", "2 new")
+    scenarios.set_disk_fault(:full)
+    press(program, "\r ", "Not saved")
+    scenarios.set_disk_fault(:ok)
+    expect becomes_true(5s, () => not screen(program).contains("Not saved"))
+    expect not saved_house().items[1].is_new()
+
+    scenarios.set_disk_fault(:full)
+    press(program, " ", "Not saved")
+    program.type_text("q")
+    expect program.wait_for_exit(1s) == 1
+    expect screen(program).contains("your latest work wasn't saved")
+    scenarios.set_disk_fault(:ok)
+    quit(open("", "1 to recall, 1 new"))
+  })
+}

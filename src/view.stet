@@ -1,20 +1,31 @@
-// What the screen shows, and what each key does.
+// What the screen shows. The view runs again after every key or timer, so it changes the state
+// only inside a handler.
 import extra/term_ui as ui
 import ./app { App }
+import ./inside
+import ./outside
 import ./schedule { Day }
-import ./walk
 
-// This runs again after every key or timer, so change the state only inside a handler.
-pub fn show(edit app: App, today: Day) {
-  ui.panel("The Memory House", height: :fill, () => {
-    for floor in app.house.floors {
-      ui.label("{floor.name}: {floor.route.size.with_noun("item")}")
-    }
+const page_columns = 80
 
-    ui.text("Today's walk: {walk.todays_walk(app.house, today).size.with_noun("landmark")}")
-    ui.text(app.notice)
-  })
+pub fn show(edit app: App, today: Day, warning: Str = "") {
+  ui.with_size((columns, rows) => ui.row(height: :fill, () => {
+    ui.spacer()
+    ui.column(width: :fixed(min(columns, page_columns)), () => {
+      if app.tour is none {
+        outside.show(edit app, today)
+      } else {
+        inside.show(edit app, today, rows)
+      }
 
-  if ui.is_pressed(:char('q'), help: "quit") { ui.quit() }
-  ui.key_help()
+      if not warning.is_empty() { ui.label(warning, ui.theme().error) }
+      if ui.is_pressed(:char('q'), help: "quit") { ui.quit() }
+      ui.key_help()
+    })
+
+    ui.spacer()
+  }))
+
+  // Draws the screen again now and then, so that a new day is noticed.
+  _ = ui.every("clock", 1m)
 }

@@ -1,0 +1,78 @@
+// The screen during a walk, and its keys.
+import extra/term_ui as ui
+import extra/tui { Style }
+import ./app { App }
+import ./house { House }
+import ./landmarks { look_of, room_name, room_of }
+import ./schedule { Day }
+import ./tour { Tour }
+
+const quiet = Style { dim: true }
+
+fn show_heading(house: House, tour: Tour) {
+  stop = tour.stop()
+  floor = house.floors[stop.floor]
+  ui.row(gap: 2, () => {
+    ui.label("The {room_name(house.seed, room_of(tour.landmark(house)))}", Style { bold: true })
+    ui.label("{floor.name}, {stop.line + 1} of {floor.route.size}", quiet, width: :fill)
+    ui.label("stop {tour.at + 1} of {tour.stops.size}", quiet)
+  })
+}
+
+fn show_item(house: House, tour: Tour) {
+  label = house.floors[tour.stop().floor].labels[tour.stop().line]
+  ui.text("{label} {tour.item(house).text}".trim(), Style { bold: true })
+}
+
+fn show_card(house: House, tour: Tour) {
+  match tour.phase {
+    :studying => {
+      ui.text("Something new. Picture it here, as vividly as you can:", quiet)
+      show_item(house, tour)
+    }
+    :recalling => ui.text("What belongs here? Say it to yourself before you look.")
+    :checking => {
+      ui.text("Did you have it?", quiet)
+      show_item(house, tour)
+    }
+    :at_door | :over => ui.text("You know all that's in this room, and the door swings open.")
+  }
+}
+
+fn card_title(house: House, tour: Tour) -> Text {
+  if tour.phase is :at_door { return "The door" }
+  "The {look_of(house.seed, tour.landmark(house)).name()}"
+}
+
+fn handle_keys(edit app: App, phase: tour.Phase, today: Day) {
+  match phase {
+    :studying => if ui.is_pressed(:char(' '), help: "go on") { return app.place(today) }
+    :recalling => if ui.is_pressed(:char(' '), help: "reveal") { return app.reveal() }
+    :checking => {
+      if ui.is_pressed(:char('y'), help: "I had it") { return app.answer(:remembered, today) }
+      if ui.is_pressed(:char('n'), help: "I missed it") { return app.answer(:missed, today) }
+    }
+    :at_door | :over => if ui.is_pressed(:char(' '), help: "go through") { return app.go_on() }
+  }
+
+  if phase is :studying | :recalling {
+    if ui.is_pressed(:left, help: "back") { return app.go_back() }
+    if ui.is_pressed(:right, help: "skip") { return app.go_on() }
+  }
+
+  if ui.is_pressed(:escape, help: "leave") { app.leave_walk() }
+}
+
+pub fn show(edit app: App, today: Day, _rows: Size) {
+  current = app.tour else return
+  show_heading(app.house, current)
+  ui.panel(card_title(app.house, current), height: :fill, padding: (1, 0), () => {
+    // A new name for each card makes it start from its top.
+    ui.scroll("card {current.at} {current.phase}", takes_focus: false, () => {
+      show_card(app.house, current)
+      if not app.notice.is_empty() { ui.text(app.notice, quiet) }
+    })
+  })
+
+  handle_keys(edit app, current.phase, today)
+}

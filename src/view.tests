@@ -1,0 +1,80 @@
+// A Session runs the view with no terminal.
+import ./house { House }
+import ./material
+
+const planets = "1. Mercury\n2. Venus\n3. Earth\n4. Mars\n5. Jupiter"
+const escape = "\x1b"
+const left = "\x1b[D"
+const right = "\x1b[C"
+
+type Visitor { app: App, session: ui.Session, today: Day = 100 }
+
+fn visitor_with(list: Str, size: (Int, Int) = (80, 24)) -> Visitor {
+  var app = App.new(House.new(7))
+  if not list.is_empty() { app.load("planets", material.cut(list)) }
+  Visitor { app, session: ui.Session.new(size) }
+}
+
+// Returns the text on the screen after these keys are typed.
+fn Visitor.press(edit self, keys: Str) -> Text {
+  @session.send_keys(keys)
+  frame =
+    @session.render((edit provider) => with ui.View = edit provider { show(edit @app, @today) })
+  frame.text()
+}
+
+// She has placed the five planets, and is outside again.
+fn settled_visitor() -> Visitor {
+  var visitor = visitor_with(planets)
+  expect visitor.press("\r     ").contains("5 placed")
+  visitor
+}
+
+test "an empty house says how to begin" {
+  var visitor = visitor_with("")
+  expect visitor.press("\r").contains("The house is empty")
+}
+
+test "the first walk shows each item at its landmark" {
+  var visitor = visitor_with(planets)
+  expect visitor.press("").contains("0 to recall, 5 new")
+  first = visitor.press("\r")
+  expect first.contains("1. Mercury") and first.contains("pink fireplace too hot to touch")
+  expect first.contains("The Drowsy Gallery")
+  expect visitor.press(" ").contains("2. Venus")
+}
+
+test "a later walk asks before it reveals, and takes no answer until then" {
+  var visitor = settled_visitor()
+  question = visitor.press("\r")
+  expect question.contains("What belongs here?") and not question.contains("Mercury")
+  expect visitor.press("yn") == question
+  expect visitor.press(" ").contains("Mercury")
+}
+
+test "recalling everything opens every door until tomorrow" {
+  var visitor = settled_visitor()
+  expect visitor.press("\r y y y y").contains("the door swings open")
+  expect visitor.press("  y ").contains("Every door is open. Your next walk is tomorrow.")
+  visitor.today += 1
+  expect visitor.press("").contains("5 to recall, 0 new")
+}
+
+test "a miss keeps the door shut, and is on the next walk" {
+  var visitor = settled_visitor()
+  expect visitor.press("\r y n y y").contains("stayed shut")
+  expect visitor.press(" y ").contains("1 to recall, 0 new")
+  expect visitor.press("\r ").contains("Venus")
+}
+
+test "what she skips or leaves unanswered stays due" {
+  var visitor = settled_visitor()
+  expect visitor.press("\r{right}{right}{left} ").contains("Venus")
+  expect visitor.press(escape).contains("5 to recall, 0 new")
+}
+
+test "an item that's too long for its card can be scrolled" {
+  var visitor = visitor_with("{"word ".repeat(600)} finis")
+  expect not visitor.press("\r").contains("finis")
+  expect visitor.press("\x1b[6~".repeat(20)).contains("finis")
+}
