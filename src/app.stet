@@ -12,6 +12,7 @@ pub type App {
   pub readonly house: House,
   pub readonly tour: Tour? = none,  // none while she's outside, looking at the house
   pub readonly notice: Text = "",   // what has just happened
+  pub draft: Text? = none,          // the reminder that she's writing
   pub is_saved: Bool = true,
 }
 
@@ -44,11 +45,22 @@ fn App.take_step(edit self, step: fn(edit Tour, edit House)) {
 
 pub fn App.go_on(edit self) { @take_step((edit tour, edit house) => tour.go_on(house)) }
 pub fn App.go_back(edit self) { @take_step((edit tour, edit house) => tour.go_back(house)) }
+pub fn App.take_hint(edit self) { @take_step((edit tour, edit house) => tour.take_hint(house)) }
 pub fn App.reveal(edit self) { @take_step((edit tour, edit _) => tour.reveal()) }
 
 pub fn App.place(edit self, today: Day) {
   @take_step((edit tour, edit house) => tour.place(edit house, today))
   @is_saved = false
+}
+
+pub fn App.start_reminder(edit self) { @draft = @tour.map(tour => copy tour.item(@house).reminder) }
+
+// Writing a new item's reminder also places it.
+pub fn App.finish_reminder(edit self, today: Day) {
+  (some(tour), some(draft)) = (@tour, @draft.take()) else panic("she isn't writing a reminder")
+  @house.set_reminder(tour.landmark(@house), draft.trim())
+  @is_saved = false
+  if tour.phase is :studying { @place(today) }
 }
 
 fn App.room(self) -> landmarks.Room? { @tour.map(tour => room_of(tour.landmark(@house))) }

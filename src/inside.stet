@@ -2,7 +2,9 @@
 import extra/term_ui as ui
 import extra/tui { Style }
 import ./app { App }
+import ./hints
 import ./house { House }
+import ./item { Item }
 import ./landmarks { look_of, room_name, room_of }
 import ./schedule { Day }
 import ./tour { Tour }
@@ -22,6 +24,13 @@ fn show_heading(house: House, tour: Tour) {
 fn show_item(house: House, tour: Tour) {
   label = house.floors[tour.stop().floor].labels[tour.stop().line]
   ui.text("{label} {tour.item(house).text}".trim(), Style { bold: true })
+  show_reminder(tour.item(house))
+}
+
+fn show_reminder(item: Item) {
+  if not item.reminder.is_empty() {
+    ui.text("Your reminder: {item.reminder}", Style { color: :cyan, italic: true })
+  }
 }
 
 fn show_card(house: House, tour: Tour) {
@@ -30,7 +39,11 @@ fn show_card(house: House, tour: Tour) {
       ui.text("Something new. Picture it here, as vividly as you can:", quiet)
       show_item(house, tour)
     }
-    :recalling => ui.text("What belongs here? Say it to yourself before you look.")
+    :recalling => {
+      ui.text("What belongs here? Say it to yourself before you look.")
+      if tour.hint is not :nothing { show_reminder(tour.item(house)) }
+      if tour.hint is :outline { ui.text(hints.outline(tour.item(house).text)) }
+    }
     :checking => {
       ui.text("Did you have it?", quiet)
       show_item(house, tour)
@@ -47,12 +60,19 @@ fn card_title(house: House, tour: Tour) -> Text {
 fn handle_keys(edit app: App, phase: tour.Phase, today: Day) {
   match phase {
     :studying => if ui.is_pressed(:char(' '), help: "go on") { return app.place(today) }
-    :recalling => if ui.is_pressed(:char(' '), help: "reveal") { return app.reveal() }
+    :recalling => {
+      if ui.is_pressed(:char(' '), help: "reveal") { return app.reveal() }
+      if ui.is_pressed(:char('h'), help: "hint") { return app.take_hint() }
+    }
     :checking => {
       if ui.is_pressed(:char('y'), help: "I had it") { return app.answer(:remembered, today) }
       if ui.is_pressed(:char('n'), help: "I missed it") { return app.answer(:missed, today) }
     }
     :at_door | :over => if ui.is_pressed(:char(' '), help: "go through") { return app.go_on() }
+  }
+
+  if phase is :studying | :checking and ui.is_pressed(:enter, help: "write a reminder") {
+    return app.start_reminder()
   }
 
   if phase is :studying | :recalling {
@@ -61,6 +81,17 @@ fn handle_keys(edit app: App, phase: tour.Phase, today: Day) {
   }
 
   if ui.is_pressed(:escape, help: "leave") { app.leave_walk() }
+}
+
+fn edit_reminder(edit app: App, today: Day) {
+  edit draft = app.draft else return
+  var is_finished = false
+  ui.panel("Your reminder (Enter keeps it)", height: :fit, padding: (1, 0), () => {
+    is_finished = ui.text_input("reminder", edit draft, placeholder: "What ties the two together?")
+  })
+
+  if is_finished { return app.finish_reminder(today) }
+  if ui.is_pressed(:escape, help: "cancel") { app.draft = none }
 }
 
 pub fn show(edit app: App, today: Day, _rows: Size) {
@@ -74,5 +105,9 @@ pub fn show(edit app: App, today: Day, _rows: Size) {
     })
   })
 
-  handle_keys(edit app, current.phase, today)
+  if app.draft is none {
+    handle_keys(edit app, current.phase, today)
+  } else {
+    edit_reminder(edit app, today)
+  }
 }

@@ -1,4 +1,5 @@
 // A walk that's under way.
+import ./hints { Hint }
 import ./house { House }
 import ./item { Item }
 import ./landmarks { Landmark, room_of }
@@ -17,6 +18,7 @@ pub type Tour {
   pub readonly stops: List<Stop>,
   pub readonly at: Size = 0,
   pub readonly phase: Phase = :recalling,
+  pub readonly hint: Hint = :nothing,
   pub readonly placed: Size = 0,
   pub readonly remembered: Size = 0,
   pub readonly missed: Size = 0,
@@ -36,6 +38,7 @@ pub fn Tour.item(self, house: House) -> read Item { house.items[@landmark(house)
 
 fn Tour.arrive(edit self, at: Size, house: House) {
   @at = at
+  @hint = :nothing
   @phase = if @item(house).is_new() { :studying } else { :recalling }
 }
 
@@ -55,6 +58,8 @@ pub fn Tour.place(edit self, edit house: House, today: Day) {
   @placed += 1
   @go_on(house)
 }
+
+pub fn Tour.take_hint(edit self, house: House) { @hint = @hint.next(@item(house)) }
 
 pub fn Tour.reveal(edit self) {
   require @phase is :recalling

@@ -19,7 +19,7 @@ pub fn show(edit app: App, today: Day, warning: Str = "") {
       }
 
       if not warning.is_empty() { ui.label(warning, ui.theme().error) }
-      if ui.is_pressed(:char('q'), help: "quit") { ui.quit() }
+      if app.draft is none and ui.is_pressed(:char('q'), help: "quit") { ui.quit() }
       ui.key_help()
     })
 

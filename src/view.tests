@@ -78,3 +78,46 @@ test "an item that's too long for its card can be scrolled" {
   expect not visitor.press("\r").contains("finis")
   expect visitor.press("\x1b[6~".repeat(20)).contains("finis")
 }
+
+test "her reminder is the first hint, and an outline is the second" {
+  var visitor = visitor_with("Mercury\nVenus")
+  expect visitor.press("\r\rquick silver, hot\r").contains("Venus")
+  expect not visitor.press(" \r").contains("silver")
+  first = visitor.press("h")
+  expect first.contains("quick silver, hot") and not first.contains("M______")
+  expect visitor.press("h").contains("M______")
+
+  // Venus has no reminder.
+  expect not visitor.press(" y").contains("V____")
+  expect visitor.press("h").contains("V____")
+}
+
+test "a reminder can be changed once the item is revealed" {
+  var visitor = settled_visitor()
+  _ = visitor.press("\r\r")
+  expect visitor.app.draft is none
+  expect visitor.press(" \rwings\r").contains("Your reminder: wings")
+  expect visitor.press("\r on heels\r").contains("Your reminder: wings on heels")
+  expect visitor.press("\r never mind{escape}").contains("Did you have it?")
+  expect visitor.app.house.items[1].reminder == "wings on heels"
+}
+
+// Counts a space as her try at a stop, until she moves from there.
+test "whatever she presses, a placed item is hidden until she has had her try" (choices: List<u8>) {
+  var visitor = visitor_with("Mercury\nVenus\nEarth")
+  _ = visitor.press("\r  {escape}")
+  var tried_at: Size? = none
+  for choice in choices.first_items(40) {
+    before = visitor.app.tour?.at
+    keys = [" ", " ", "\r", "y", "n", "h", "p", escape, left, right][choice % 10]
+    screen = visitor.press(keys)
+    after = visitor.app.tour?.at
+    if after != before { tried_at = none } else if keys == " " { tried_at = after }
+    for _, item in visitor.app.house.items {
+      if screen.contains(item.text) {
+        tour = visitor.app.tour else panic("an item shows outside")
+        expect tour.item(visitor.app.house) == item and (item.is_new() or tried_at == tour.at)
+      }
+    }
+  }
+}
