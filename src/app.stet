@@ -13,6 +13,8 @@ pub type App {
   pub readonly tour: Tour? = none,  // none while she's outside, looking at the house
   pub readonly notice: Text = "",   // what has just happened
   pub draft: Text? = none,          // the reminder that she's writing
+  pub readonly chosen: Size = 0,    // a position among the open floors
+  pub is_confirming_removal: Bool = false,
   pub is_saved: Bool = true,
 }
 
@@ -25,6 +27,31 @@ pub fn App.load(edit self, name: Str, lines: [Line]) {
   @notice.add("{name}: {lines.size - kept} added")
   if before.size > 0 { @notice.add(", {kept} kept, {before.size - kept} put away") }
   @notice.add(". ")
+  @chosen = @house.open_floors().find(floor) else panic("a floor is open once it's loaded")
+}
+
+// Returns none if the house is empty.
+pub fn App.chosen_floor(self) -> Size? { @house.open_floors().get(@chosen) }
+
+pub fn App.choose_above(edit self) {
+  if @chosen + 1 < @house.open_floors().size { @chosen += 1 }
+}
+
+pub fn App.choose_below(edit self) {
+  if @chosen > 0 { @chosen -= 1 }
+}
+
+pub fn App.remove_list(edit self, floor: Size) {
+  @house.close(floor)
+  @notice = "{@house.floors[floor].name} is put away. Load its file to bring it back."
+  @is_confirming_removal = false
+  @is_saved = false
+  @choose_below()
+}
+
+pub fn App.start_practice(edit self, floor: Size) {
+  @tour = Tour.start(walk.whole_floor(@house, floor), @house)
+  @notice.clear()
 }
 
 pub fn App.start_todays_walk(edit self, today: Day) {

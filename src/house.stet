@@ -7,9 +7,13 @@ import ./material { Line }
 import ./schedule { Answer, Day, Schedule }
 
 // `route` has the landmark of each line of the list, in order, and `labels` has its number or
-// bullet.
-pub data Floor { name: Text, route: List<Landmark> = [], labels: List<Text> = [] }
-  where labels.size == route.size
+// bullet. A floor is closed when its whole list has been removed.
+pub data Floor {
+  name: Text,
+  route: List<Landmark> = [],
+  labels: List<Text> = [],
+  is_closed: Bool = false,
+} where labels.size == route.size
 
 // An item whose line is removed leaves its floor's route but stays in `items`. So its landmark is
 // never given to another, and it's all still there if the line comes back.
@@ -33,7 +37,7 @@ pub fn House.find_floor(self, name: Str) -> Size? {
 // Makes `lines` the list that has this name, and returns its floor.
 pub fn House.load(edit self, name: Str, lines: [Line]) -> Size {
   claim result == ((old self).find_floor(name) else old @floors.size)
-  claim result < @floors.size and @floors[result].name == name
+  claim result < @floors.size and @floors[result].name == name and not @floors[result].is_closed
   claim spells_out(@items, result, @floors[result].route, lines)
 
   // Nothing that was there is moved, changed or lost.
@@ -46,6 +50,21 @@ pub fn House.load(edit self, name: Str, lines: [Line]) -> Size {
   route = building.furnish(edit @items, at, @floors[at].route, lines)
   @floors[at] = Floor { name, route, labels: lines.map(line => line.label) }
   at
+}
+
+// Removes a list from the house and its walks, until it's loaded again.
+pub fn House.close(edit self, floor: Size) {
+  require floor < @floors.size
+
+  claim @seed == old @seed and identical(@items, old @items)
+  claim @floors[floor] == Floor { ..(old @floors)[floor], is_closed: true }
+  claim every at, other in old @floors { at == floor or @floors.get(at) == other }
+
+  @floors[floor].is_closed = true
+}
+
+pub fn House.open_floors(self) -> List<Size> {
+  List.filled_by(@floors.size, at => Size(at)).filter(at => not @floors[at].is_closed)
 }
 
 pub spec fn changes_only(landmark: Landmark, before: House, after: House) -> Bool {

@@ -11,8 +11,8 @@ fn describe_walk(house: House, stops: [Stop], today: Day) -> Text {
     return "Today's walk: {stops.size - new} to recall, {new} new."
   }
 
-  due_days = house.floors.flat_map(floor => {
-    floor.route.filter_map(landmark => house.items[landmark].schedule?.due)
+  due_days = house.open_floors().flat_map(floor => {
+    house.floors[floor].route.filter_map(landmark => house.items[landmark].schedule?.due)
   })
 
   next = due_days.min()
@@ -22,11 +22,35 @@ fn describe_walk(house: House, stops: [Stop], today: Day) -> Text {
   "Every door is open. Your next walk is {when}."
 }
 
+fn confirm_removal(edit app: App, floor: Size) {
+  ui.dialog("remove", "Remove {app.house.floors[floor].name}?", () => {
+    ui.text("Its floor is closed, and left out of your walks. Loading its file opens it as it was.")
+    if ui.is_pressed(:char('y'), help: "remove") { app.remove_list(floor) }
+    if ui.is_pressed(:char('n'), help: "keep") or ui.is_pressed(:escape) {
+      app.is_confirming_removal = false
+    }
+  })
+}
+
+fn handle_floor_keys(edit app: App, floor: Size) {
+  if app.house.open_floors().size > 1 {
+    if ui.is_pressed(:up, help: "up") { app.choose_above() }
+    if ui.is_pressed(:down, help: "down") { app.choose_below() }
+  }
+
+  if ui.is_pressed(:char('p'), help: "practice") { app.start_practice(floor) }
+  if ui.is_pressed(:char('x'), help: "remove") { app.is_confirming_removal = true }
+  if app.is_confirming_removal { confirm_removal(edit app, floor) }
+}
+
 pub fn show(edit app: App, today: Day) {
   stops = walk.todays_walk(app.house, today)
   ui.panel("The Memory House", height: :fill, () => {
-    for floor in app.house.floors {
-      ui.label("{floor.name}: {floor.route.size.with_noun("item")}")
+    for at in app.house.open_floors().reversed() {
+      floor = app.house.floors[at]
+      ui.label(
+        "{if app.chosen_floor() == at { "▸" } else { " " }} {floor.name}: {floor.route.size.with_noun("item")}"
+      )
     }
   })
 
@@ -35,4 +59,6 @@ pub fn show(edit app: App, today: Day) {
   if not stops.is_empty() and ui.is_pressed(:enter, help: "today's walk") {
     app.start_todays_walk(today)
   }
+
+  if app.chosen_floor() is some(floor) { handle_floor_keys(edit app, floor) }
 }

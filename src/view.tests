@@ -4,6 +4,8 @@ import ./material
 
 const planets = "1. Mercury\n2. Venus\n3. Earth\n4. Mars\n5. Jupiter"
 const escape = "\x1b"
+const up = "\x1b[A"
+const down = "\x1b[B"
 const left = "\x1b[D"
 const right = "\x1b[C"
 
@@ -120,4 +122,25 @@ test "whatever she presses, a placed item is hidden until she has had her try" (
       }
     }
   }
+}
+
+test "practice passes every line of the chosen list, due or not" {
+  var visitor = settled_visitor()
+  _ = visitor.press("\r y y y y  y ")
+  visitor.app.load("colors", material.cut("red"))
+  expect visitor.press("{up}{up}p").contains("red")
+  expect visitor.press(" {down}{down}p").contains("stop 1 of 5")
+  expect visitor.press(" y n y y y").contains("4 recalled, 1 missed")
+  expect visitor.press("").contains("2 to recall, 0 new")
+}
+
+test "a list is removed after a question, and comes back as it was" {
+  var visitor = settled_visitor()
+  before = visitor.app.house
+  expect visitor.press("x").contains("Remove planets?")
+  expect visitor.press("\rn").contains("5 to recall")
+  expect visitor.press("xy").contains("The house is empty")
+  visitor.app.load("planets", material.cut(planets))
+  expect visitor.app.house.floors == before.floors and visitor.app.house.items == before.items
+  expect visitor.press("").contains("5 to recall")
 }

@@ -11,6 +11,7 @@ pub fn Stop.landmark(self, house: House) -> Landmark { house.floors[@floor].rout
 // Written out from the saved date, so that a slip in `is_due` can't hide behind it.
 spec fn is_waiting(house: House, stop: Stop, today: Day) -> Bool {
   house.floors.get(stop.floor) is some(floor)
+    and not floor.is_closed
     and floor.route.get(stop.line) is some(landmark)
     and house.items.get(landmark) is some(item)
     and (item.schedule is none or (item.schedule is some(schedule) and schedule.due <= today))
@@ -29,6 +30,7 @@ pub fn todays_walk(house: House, today: Day) -> List<Stop> {
 
   var stops = List<Stop>()
   for at, floor in house.floors {
+    if floor.is_closed { continue }
     for line, landmark in floor.route {
       if house.items[landmark].is_due(today) { stops.push(Stop { floor: at, line }) }
     }
