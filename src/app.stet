@@ -15,6 +15,7 @@ pub type App {
   pub draft: Text? = none,          // the reminder that she's writing
   pub readonly chosen: Size = 0,    // a position among the open floors
   pub is_confirming_removal: Bool = false,
+  pub door_swing: Size = 0,  // how far the door that she has just opened has moved
   pub is_saved: Bool = true,
 }
 
@@ -66,6 +67,7 @@ pub fn App.leave_walk(edit self) {
 fn App.take_step(edit self, step: fn(edit Tour, edit House)) {
   edit tour = @tour else panic("she isn't on a walk")
   @notice.clear()
+  @door_swing = 0
   step(edit tour, edit @house)
   if tour.phase is :over { @leave_walk() }
 }

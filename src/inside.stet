@@ -6,10 +6,14 @@ import ./hints
 import ./house { House }
 import ./item { Item }
 import ./landmarks { look_of, room_name, room_of }
+import ./scene
 import ./schedule { Day }
 import ./tour { Tour }
 
 const quiet = Style { dim: true }
+
+// A smaller screen has no space for the picture as well as the words.
+const rows_for_scene = scene.height + 9
 
 fn show_heading(house: House, tour: Tour) {
   stop = tour.stop()
@@ -71,7 +75,7 @@ fn handle_keys(edit app: App, phase: tour.Phase, today: Day) {
     :at_door | :over => if ui.is_pressed(:char(' '), help: "go through") { return app.go_on() }
   }
 
-  if phase is :studying | :checking and ui.is_pressed(:enter, help: "write a reminder") {
+  if phase is :studying | :checking and ui.is_pressed(:enter, help: "add reminder") {
     return app.start_reminder()
   }
 
@@ -94,9 +98,15 @@ fn edit_reminder(edit app: App, today: Day) {
   if ui.is_pressed(:escape, help: "cancel") { app.draft = none }
 }
 
-pub fn show(edit app: App, today: Day, _rows: Size) {
+pub fn show(edit app: App, today: Day, columns: Size, rows: Size) {
   current = app.tour else return
   show_heading(app.house, current)
+  if columns >= scene.width and rows >= rows_for_scene {
+    ui.canvas(height: :fixed(scene.height), (edit frame) => {
+      scene.paint(edit frame, app.house, current, today, app.door_swing)
+    })
+  }
+
   ui.panel(card_title(app.house, current), height: :fill, padding: (1, 0), () => {
     // A new name for each card makes it start from its top.
     ui.scroll("card {current.at} {current.phase}", takes_focus: false, () => {
@@ -104,6 +114,9 @@ pub fn show(edit app: App, today: Day, _rows: Size) {
       if not app.notice.is_empty() { ui.text(app.notice, quiet) }
     })
   })
+
+  is_swinging = current.phase is :at_door and app.door_swing < scene.door_width
+  if is_swinging and ui.every("swing", 120ms) { app.door_swing += 1 }
 
   if app.draft is none {
     handle_keys(edit app, current.phase, today)

@@ -4,18 +4,17 @@ import extra/term_ui as ui
 import ./app { App }
 import ./inside
 import ./outside
+import ./scene
 import ./schedule { Day }
-
-const page_columns = 80
 
 pub fn show(edit app: App, today: Day, warning: Str = "") {
   ui.with_size((columns, rows) => ui.row(height: :fill, () => {
     ui.spacer()
-    ui.column(width: :fixed(min(columns, page_columns)), () => {
+    ui.column(width: :fixed(min(columns, scene.width)), () => {
       if app.tour is none {
         outside.show(edit app, today)
       } else {
-        inside.show(edit app, today, rows)
+        inside.show(edit app, today, columns, rows)
       }
 
       if not warning.is_empty() { ui.label(warning, ui.theme().error) }

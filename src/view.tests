@@ -1,6 +1,7 @@
 // A Session runs the view with no terminal.
 import ./house { House }
 import ./material
+import ./walk
 
 const planets = "1. Mercury\n2. Venus\n3. Earth\n4. Mars\n5. Jupiter"
 const escape = "\x1b"
@@ -143,4 +144,36 @@ test "a list is removed after a question, and comes back as it was" {
   visitor.app.load("planets", material.cut(planets))
   expect visitor.app.house.floors == before.floors and visitor.app.house.items == before.items
   expect visitor.press("").contains("5 to recall")
+}
+
+test "a room shows its landmarks, and its door swings open" {
+  var visitor = settled_visitor()
+  shut = visitor.press("\r")
+  expect shut.contains("||(()))||") and shut.count("  ?  ") == 4 and shut.contains("║o║║║║")
+  expect visitor.press(" y y y y").contains("║o║║║║")
+  for _ in 0..5 {
+    visitor.session.advance(120ms)
+    _ = visitor.press("")
+  }
+
+  expect visitor.press("").contains("║    ║") and visitor.press("").count("✓") == 4
+}
+
+test "a room that's left gathers dust, and then cobwebs" {
+  var visitor = settled_visitor()
+  var dust = List<Int>()
+  for day in [100, 101, 104, 114] {
+    visitor.today = day
+    _ = visitor.press(escape)
+    dust.push(visitor.press("\r").count("░"))
+    expect visitor.press("").contains(`/\o/\`) == (day == 114)
+  }
+
+  expect 0 == dust[0] < dust[1] < dust[2] < dust[3]
+}
+
+test "a walk works on a screen of any size" {
+  var visitor = visitor_with(planets, size: (each(1, 30, 80, 200), each(1, 12, 22, 70)))
+  _ = visitor.press("\r\rhot\r    \rhh y y y y  y ")
+  expect walk.todays_walk(visitor.app.house, visitor.today).is_empty()
 }
