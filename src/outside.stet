@@ -1,6 +1,7 @@
 // The screen that shows the whole house, and its keys.
 import extra/term_ui as ui
 import ./app { App }
+import ./facade
 import ./house { House }
 import ./schedule { Day }
 import ./walk { Stop }
@@ -23,7 +24,7 @@ fn describe_walk(house: House, stops: [Stop], today: Day) -> Text {
 }
 
 fn confirm_removal(edit app: App, floor: Size) {
-  ui.dialog("remove", "Remove {app.house.floors[floor].name}?", () => {
+  ui.dialog("remove", "Remove {app.house.floors[floor].name}? (y/n)", () => {
     ui.text("Its floor is closed, and left out of your walks. Loading its file opens it as it was.")
     if ui.is_pressed(:char('y'), help: "remove") { app.remove_list(floor) }
     if ui.is_pressed(:char('n'), help: "keep") or ui.is_pressed(:escape) {
@@ -34,8 +35,8 @@ fn confirm_removal(edit app: App, floor: Size) {
 
 fn handle_floor_keys(edit app: App, floor: Size) {
   if app.house.open_floors().size > 1 {
-    if ui.is_pressed(:up, help: "up") { app.choose_above() }
-    if ui.is_pressed(:down, help: "down") { app.choose_below() }
+    if ui.is_pressed(:up, help: "upstairs") { app.choose_above() }
+    if ui.is_pressed(:down, help: "downstairs") { app.choose_below() }
   }
 
   if ui.is_pressed(:char('p'), help: "practice") { app.start_practice(floor) }
@@ -45,15 +46,7 @@ fn handle_floor_keys(edit app: App, floor: Size) {
 
 pub fn show(edit app: App, today: Day) {
   stops = walk.todays_walk(app.house, today)
-  ui.panel("The Memory House", height: :fill, () => {
-    for at in app.house.open_floors().reversed() {
-      floor = app.house.floors[at]
-      ui.label(
-        "{if app.chosen_floor() == at { "▸" } else { " " }} {floor.name}: {floor.route.size.with_noun("item")}"
-      )
-    }
-  })
-
+  ui.canvas((edit frame) => facade.paint(edit frame, app.house, app.chosen, today))
   ui.text(app.notice, align: :center)
   ui.text(describe_walk(app.house, stops, today), align: :center)
   if not stops.is_empty() and ui.is_pressed(:enter, help: "today's walk") {

@@ -177,3 +177,22 @@ test "a walk works on a screen of any size" {
   _ = visitor.press("\r\rhot\r    \rhh y y y y  y ")
   expect walk.todays_walk(visitor.app.house, visitor.today).is_empty()
 }
+
+test "from outside, each room's window shows how it's doing" {
+  var visitor = visitor_with(planets)
+  expect visitor.press("").contains("╳╳│╳╳  ╳╳│╳╳")
+  expect visitor.press("\r     ").contains("▓▓│▓▓  ▓▓│▓▓")
+  screen = visitor.press("\r y y y y  n")
+  expect screen.contains("██│██  ░░│░░") and screen.contains("5 items, 1 due")
+}
+
+test "every floor of a tall house can be reached" {
+  var visitor = visitor_with("")
+  for number in 0..10 {
+    visitor.app.load("list {number}", material.cut("fact\n".repeat(300)))
+  }
+
+  expect visitor.press("").contains("↓ 7 more")
+  for number in reverse 0..9 { expect visitor.press(down).contains("▸ list {number}") }
+  expect visitor.press(down).contains("↑ 7 more")
+}
