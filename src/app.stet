@@ -2,7 +2,7 @@
 // says what day it is.
 import ./house { House }
 import ./landmarks { room_of }
-import ./material { Line }
+import ./material { Split }
 import ./rooms
 import ./schedule { Answer, Day }
 import ./tour { Tour }
@@ -21,9 +21,13 @@ pub type App {
 
 pub fn App.new(take house: House) -> App { App { house } }
 
-pub fn App.load(edit self, name: Str, lines: [Line]) {
-  before = Set.of(if @house.find_floor(name) is some(at) { @house.floors[at].route } else { [] })
-  floor = @house.load(name, lines)
+// Unless she asks otherwise, a list is cut up as it was the last time.
+pub fn App.load(edit self, name: Str, contents: Str, asked: Split? = none) {
+  existing = @house.find_floor(name).map(at => copy @house.floors[at])
+  split = asked else existing?.split else :lines
+  lines = material.cut(contents, split)
+  before = Set.of(existing?.route else [])
+  floor = @house.load(name, lines, split)
   kept = @house.floors[floor].route.count(landmark => before.has(landmark))
   @notice.add("{name}: {lines.size - kept} added")
   if before.size > 0 { @notice.add(", {kept} kept, {before.size - kept} put away") }

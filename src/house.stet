@@ -3,7 +3,7 @@ import json { Json }
 import ./building { keeps_every_item, reuses_landmarks, spells_out }
 import ./item { Item, Items }
 import ./landmarks { Landmark, Seed }
-import ./material { Line }
+import ./material { Line, Split }
 import ./schedule { Answer, Day, Schedule }
 
 // `route` has the landmark of each line of the list, in order, and `labels` has its number or
@@ -12,6 +12,7 @@ pub data Floor {
   name: Text,
   route: List<Landmark> = [],
   labels: List<Text> = [],
+  split: Split = :lines,
   is_closed: Bool = false,
 } where labels.size == route.size
 
@@ -35,7 +36,7 @@ pub fn House.find_floor(self, name: Str) -> Size? {
 }
 
 // Makes `lines` the list that has this name, and returns its floor.
-pub fn House.load(edit self, name: Str, lines: [Line]) -> Size {
+pub fn House.load(edit self, name: Str, lines: [Line], split: Split = :lines) -> Size {
   claim result == ((old self).find_floor(name) else old @floors.size)
   claim result < @floors.size and @floors[result].name == name and not @floors[result].is_closed
   claim spells_out(@items, result, @floors[result].route, lines)
@@ -48,7 +49,7 @@ pub fn House.load(edit self, name: Str, lines: [Line]) -> Size {
   at = @find_floor(name) else @floors.size
   if at == @floors.size { @floors.push(Floor { name }) }
   route = building.furnish(edit @items, at, @floors[at].route, lines)
-  @floors[at] = Floor { name, route, labels: lines.map(line => line.label) }
+  @floors[at] = Floor { name, route, labels: lines.map(line => line.label), split }
   at
 }
 

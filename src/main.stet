@@ -12,18 +12,20 @@ import extra/term_ui as ui
 import ./app { App }
 import ./house { House }
 import ./landmarks { Seed }
-import ./material { Line }
+import ./material { Split }
 import ./storage
 import ./view
 
-// Places your facts along a walk through a house. Each FILE is a list to add or update, with an
-// item on each line.
+// Places your facts along a walk through a house. Each FILE is a list to add or update.
 data Options {
   files: List<cli.File>,
+  split: Split?,     // what an item is (lines, unless the list was last loaded by sentences)
   house: cli.File?,  // keep the house in this folder
 }
 
-Options is cli.Cli { files as "FILE", house as "--house FOLDER" }
+Options is cli.Cli {
+  files as "FILE", split as "--split", house as "--house FOLDER"
+}
 
 // How long the program has to finish after a signal such as SIGTERM.
 const time_to_stop = 5s
@@ -39,11 +41,11 @@ fn list_name(path: Str) -> Text {
   if stem.is_empty() { file_name } else { stem }
 }
 
-fn read_lists(files: [cli.File]) -> Map<Text, List<Line>> {
-  var lists = Map<Text, List<Line>>()
+fn read_lists(files: [cli.File]) -> Map<Text, Text> {
+  var lists = Map<Text, Text>()
   for file in files {
-    lines = material.cut(io.read_text(file.path()))
-    if lines.is_empty() {
+    contents = io.read_text(file.path())
+    if material.cut(contents).is_empty() {
       fail Failure { message: "{file} has nothing in it to learn" }
     }
 
@@ -52,7 +54,7 @@ fn read_lists(files: [cli.File]) -> Map<Text, List<Line>> {
       fail Failure { message: "two of those lists would be called {name}" }
     }
 
-    lists[name] = lines
+    lists[name] = contents
   }
 
   lists
@@ -104,7 +106,7 @@ fn run(options: Options) -> ui.Ending {
   }
 
   var app = App.new(storage.read(folder) else House.new(Seed(Random.below(1 << 16))))
-  for name, lines in lists { app.load(name, lines) }
+  for name, contents in lists { app.load(name, contents, options.split) }
   if not lists.is_empty() { storage.save(folder, app.house) }
 
   var state = State { app }

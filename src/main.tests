@@ -132,3 +132,12 @@ test "a save that fails is reported and tried again" with scenarios {
     quit(open("", "1 to recall, 1 new"))
   })
 }
+
+test "a speech that was split by sentences stays that way" with scenarios {
+  on_machine(() => {
+    write_file("toast.txt", "Welcome. Raise your glasses.")
+    quit(open("--split sentences toast.txt", "toast: 2 added."))
+    write_file("toast.txt", "Welcome. Please stand. Raise\nyour glasses.")
+    quit(open("toast.txt", "toast: 1 added, 2 kept, 0 put away."))
+  })
+}

@@ -1,5 +1,8 @@
 // Cuts plain text into the things to be learned.
 import unicode
+import extra/ucd/breaks
+
+pub type Split = lines | sentences
 
 // `label` is the bullet or number that came before the text, if any. It's kept apart so that
 // renumbering a list doesn't make its lines look new.
@@ -19,9 +22,7 @@ fn line_of(words: [Str]) -> Line {
   }
 }
 
-// Spacing and the way that accents are encoded can't be seen, so they don't tell lines apart.
-pub fn cut(contents: Str) -> List<Line> {
-  text = unicode.nfc(contents.replace("\u{feff}", "").replace("\r\n", "\n").replace("\r", "\n"))
+fn cut_lines(text: Str) -> List<Line> {
   var lines = List<Line>()
   for row in text.lines() {
     words = unicode.words(row)
@@ -29,4 +30,39 @@ pub fn cut(contents: Str) -> List<Line> {
   }
 
   lines
+}
+
+// Unicode's rules would end a sentence at "Dr." or at the "F." of a name.
+fn ends_in_abbreviation(sentence: Str) -> Bool {
+  word = unicode.words(sentence).last()?.strip_suffix(".") else return false
+  is_initial = word.size == 1 and word[0] is 'A'..='Z' and word != "I"
+  is_initial or word is "Mr" | "Mrs" | "Ms" | "Dr" | "Prof" | "St"
+}
+
+// A blank line always ends a sentence, and any other line break counts as a space.
+fn cut_sentences(text: Str) -> List<Line> {
+  var lines = List<Line>()
+  for rows in text.lines().split_where(row => unicode.trim(row).is_empty()) {
+    paragraph = rows.flat_map(row => unicode.words(row)).join(" ")
+    var pending = ""
+    for sentence in breaks.sentences(paragraph) {
+      pending.add(sentence)
+      if ends_in_abbreviation(sentence) { continue }
+      lines.push(Line { text: pending.trim() })
+      pending.clear()
+    }
+
+    if not pending.is_empty() { lines.push(Line { text: pending }) }
+  }
+
+  lines
+}
+
+// Spacing and the way that accents are encoded can't be seen, so they don't tell items apart.
+pub fn cut(contents: Str, split: Split = :lines) -> List<Line> {
+  text = unicode.nfc(contents.replace("\u{feff}", "").replace("\r\n", "\n").replace("\r", "\n"))
+  match split {
+    :lines => cut_lines(text)
+    :sentences => cut_sentences(text)
+  }
 }

@@ -22,6 +22,27 @@ test "what only looks like a label stays in the text" {
   expect cut(text) == [Line { text }]
 }
 
-test "no item is blank" (contents: Text) {
-  expect cut(contents).all(line => not line.text.is_blank())
+test "prose is cut into sentences, however its lines are wrapped" {
+  prose = "Friends\n\nDr. King and John F.\nKennedy spoke. So did I. Did\nyou? \"Yes!\" Plan B."
+  expect cut(prose, :sentences).map(line => line.text) == [
+    "Friends",
+    "Dr. King and John F. Kennedy spoke.",
+    "So did I.",
+    "Did you?",
+    `"Yes!"`,
+    "Plan B.",
+  ]
+}
+
+fn without_spaces(text: Str) -> Text { unicode.words(text).join("") }
+
+test "cutting loses nothing but spaces" (pieces: List<Size>, split: Split) {
+  choices: [Str] = ["a", "B", "1", "Dr", ".", "?", "-", " ", "\n", "\u{2028}"]
+  contents = pieces.map(piece => choices[piece % choices.size]).join("")
+  joined = cut(contents, split).map(line => "{line.label}{line.text}").join("")
+  expect without_spaces(joined) == without_spaces(contents)
+}
+
+test "no item is blank" (contents: Text, split: Split) {
+  expect cut(contents, split).all(line => not line.text.is_blank())
 }

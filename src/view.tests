@@ -1,6 +1,5 @@
 // A Session runs the view with no terminal.
 import ./house { House }
-import ./material
 import ./walk
 
 const planets = "1. Mercury\n2. Venus\n3. Earth\n4. Mars\n5. Jupiter"
@@ -14,7 +13,7 @@ type Visitor { app: App, session: ui.Session, today: Day = 100 }
 
 fn visitor_with(list: Str, size: (Int, Int) = (80, 24)) -> Visitor {
   var app = App.new(House.new(7))
-  if not list.is_empty() { app.load("planets", material.cut(list)) }
+  if not list.is_empty() { app.load("planets", list) }
   Visitor { app, session: ui.Session.new(size) }
 }
 
@@ -128,7 +127,7 @@ test "whatever she presses, a placed item is hidden until she has had her try" (
 test "practice passes every line of the chosen list, due or not" {
   var visitor = settled_visitor()
   _ = visitor.press("\r y y y y  y ")
-  visitor.app.load("colors", material.cut("red"))
+  visitor.app.load("colors", "red")
   expect visitor.press("{up}{up}p").contains("red")
   expect visitor.press(" {down}{down}p").contains("stop 1 of 5")
   expect visitor.press(" y n y y y").contains("4 recalled, 1 missed")
@@ -141,7 +140,7 @@ test "a list is removed after a question, and comes back as it was" {
   expect visitor.press("x").contains("Remove planets?")
   expect visitor.press("\rn").contains("5 to recall")
   expect visitor.press("xy").contains("The house is empty")
-  visitor.app.load("planets", material.cut(planets))
+  visitor.app.load("planets", planets)
   expect visitor.app.house.floors == before.floors and visitor.app.house.items == before.items
   expect visitor.press("").contains("5 to recall")
 }
@@ -188,9 +187,7 @@ test "from outside, each room's window shows how it's doing" {
 
 test "every floor of a tall house can be reached" {
   var visitor = visitor_with("")
-  for number in 0..10 {
-    visitor.app.load("list {number}", material.cut("fact\n".repeat(300)))
-  }
+  for number in 0..10 { visitor.app.load("list {number}", "fact\n".repeat(300)) }
 
   expect visitor.press("").contains("↓ 7 more")
   for number in reverse 0..9 { expect visitor.press(down).contains("▸ list {number}") }
