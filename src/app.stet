@@ -1,5 +1,6 @@
 // The state of a visit, and what she can do during one. There are no ports here, so the caller
 // says what day it is.
+import ./corrections
 import ./house { House }
 import ./landmarks { room_of }
 import ./material { Split }
@@ -27,10 +28,17 @@ pub fn App.load(edit self, name: Str, contents: Str, asked: Split? = none) {
   split = asked else existing?.split else :lines
   lines = material.cut(contents, split)
   before = Set.of(existing?.route else [])
+  fixes = if @house.find_floor(name) is some(at) { corrections.find(@house, at, lines) } else { [] }
+  for fix in fixes { @house.correct(fix.landmark, fix.text) }
+
   floor = @house.load(name, lines, split)
   kept = @house.floors[floor].route.count(landmark => before.has(landmark))
   @notice.add("{name}: {lines.size - kept} added")
-  if before.size > 0 { @notice.add(", {kept} kept, {before.size - kept} put away") }
+  if before.size > 0 {
+    @notice.add(", {kept - fixes.size} kept, {before.size - kept} put away")
+  }
+
+  if not fixes.is_empty() { @notice.add(", {fixes.size} corrected") }
   @notice.add(". ")
   @chosen = @house.open_floors().find(floor) else panic("a floor is open once it's loaded")
 }

@@ -93,6 +93,18 @@ pub fn House.set_reminder(edit self, landmark: Landmark, reminder: Str) {
   @items[landmark].reminder = reminder
 }
 
+// The item counts as new again, so that she sees its new wording before she's asked for it.
+pub fn House.correct(edit self, landmark: Landmark, text: Str) {
+  require @items.has(landmark)
+
+  claim changes_only(landmark, old self, self)
+  claim @items[landmark] == Item { ..(old @items)[landmark], text, schedule: none }
+
+  edit item = @items[landmark]
+  item.text = text
+  item.schedule = none
+}
+
 pub fn House.record(edit self, landmark: Landmark, answer: Answer, today: Day) {
   require @items.has(landmark) and not @items[landmark].is_new()
 

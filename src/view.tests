@@ -193,3 +193,37 @@ test "every floor of a tall house can be reached" {
   for number in reverse 0..9 { expect visitor.press(down).contains("▸ list {number}") }
   expect visitor.press(down).contains("↑ 7 more")
 }
+
+test "a corrected line is shown again at its landmark, with its reminder" {
+  var visitor = visitor_with("Mercruy\nVenus")
+  _ = visitor.press("\r\rwinged heels\r ")
+  visitor.app.load("planets", "Mercury\nVenus")
+  expect visitor.press("").contains("0 added, 1 kept, 0 put away, 1 corrected.")
+  screen = visitor.press("\r")
+  expect screen.contains("Mercury") and screen.contains("winged heels")
+  expect screen.contains("pink fireplace")
+}
+
+table Monarch | text: Str {
+  sixth       | "Henry VI"
+  seventh     | "Henry VII"
+  eighth      | "Henry VIII"
+  mary        | "Mary I"
+  second_mary | "Mary II"
+  anne        | "Anne"
+}
+
+test "however alike the lines are, one that stays in the list keeps its item" (
+  versions: List<List<Monarch>>,
+) {
+  var app = App.new(House.new(7)), previous = Map<Text, Size>()
+  for version in versions {
+    texts = Set.of(version.map(monarch => "{monarch.text}")).keys()
+    app.load("monarchs", texts.join("\n"))
+    route = app.house.floors[0].route
+    expect route.map(landmark => app.house.items[landmark].text) == texts
+    current = Map.of(route, landmark => (app.house.items[landmark].text, landmark))
+    for text, landmark in current { expect (previous.get(text) else landmark) == landmark }
+    previous = current
+  }
+}

@@ -1,0 +1,27 @@
+import ./material
+
+// Loads each version but the last, and returns the corrections that the last one makes.
+fn corrected(versions: [Str]) -> List<Text> {
+  var house = House.new(0)
+  for version in versions[..versions.size - 1] { _ = house.load("list", material.cut(version)) }
+  find(house, 0, material.cut(versions[versions.size - 1]))
+    .map(correction => "{house.items[correction.landmark].text} > {correction.text}")
+}
+
+test "a typo is a correction, even beside a new line" {
+  expect corrected(["Mercruy\nVenus", "Sun\nMercury\nVenus"]) == ["Mercruy > Mercury"]
+  expect corrected(["Earth\nMras", "earth\nMars"]) == ["Earth > earth", "Mras > Mars"]
+}
+
+test "a different fact in the same words isn't a correction" {
+  expect corrected(["The capital of France is Paris", "The capital of Spain is Madrid"]).is_empty()
+  expect corrected(["cat", "bat"]).is_empty()
+}
+
+test "a line that only moved isn't taken over by one like it" {
+  expect corrected(["Henry VII\na\nb", "Henry VIII\na\nb\nHenry VII"]).is_empty()
+}
+
+test "a line that comes back isn't a correction of one like it" {
+  expect corrected(["Henry VII\nHenry VIII", "Henry VII", "Henry VIII"]).is_empty()
+}
