@@ -29,6 +29,7 @@ Options is cli.Cli {
 
 // How long the program has to finish after a signal such as SIGTERM.
 const time_to_stop = 5s
+const save_delay = 20ms
 const retry_interval = 2s
 
 type Failure { message: LogLine }
@@ -63,9 +64,17 @@ fn read_lists(files: [cli.File]) -> Map<Text, Text> {
 // `problem` says why the last save failed, if it did.
 type State { app: App, problem: Text = "" }
 
-// Saves each change at once. If that fails, she can carry on while it's tried again.
+// Saves each change a moment after it's made. That's an event of its own, so nothing that goes
+// wrong in it can undo her key, and she can carry on while it's tried again.
 fn autosave(folder: Path, edit state: State) {
-  if not state.app.is_saved and (state.problem.is_empty() or ui.every("retry", retry_interval)) {
+  if state.app.is_saved { return }
+  is_time = if state.problem.is_empty() {
+    ui.every("save", save_delay)
+  } else {
+    ui.every("retry", retry_interval)
+  }
+
+  if is_time {
     storage.save(folder, state.app.house) catch e {
       state.problem = "Not saved: {e.reason}. Trying again."
       return

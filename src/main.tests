@@ -141,3 +141,48 @@ test "a speech that was split by sentences stays that way" with scenarios {
     quit(open("toast.txt", "toast: 1 added, 2 kept, 0 put away."))
   })
 }
+
+// A visit adds a line and then places all three, so there are only five states that it can leave.
+test "whatever fails during a visit, the house is whole afterwards" with scenarios {
+  on_machine(() => {
+    first = open("lists/planets.txt", "2 new")
+    quit(first)
+    write_file("lists/planets.txt", "Mercury\nVenus\nEarth\n")
+    simulate(() => {
+      program = start_command("lists/planets.txt", has_terminal: true)
+      program.type_text("\r   q")
+      if program.wait_for_exit(1m) == 0 {
+        expect saved_house().items.all((_, item) => not item.is_new())
+      }
+
+      program.signal(:kill)
+    })
+
+    scenarios.power_loss()
+    house = saved_house()
+    marks = house.floors[0].route.map(at => if house.items[at].is_new() { "-" } else { "+" })
+    expect marks.join("") is "--" | "---" | "+--" | "++-" | "+++"
+    quit(open("lists/planets.txt", "3 items"))
+  })
+}
+
+test "a day begins at her midnight" with scenarios {
+  var due_days = List<Int?>()
+  files: List<(Str, [u8])> = [("a.txt", "fact")]
+  for setting in ["TZ=WEST+12", "TZ=EAST-12"] {
+    scenarios.run(
+      main,
+      autostart: false,
+      settings: ["HOME=/home/ann", setting],
+      files: files,
+      () => {
+        program = open("a.txt", "1 new")
+        press(program, "\r ", "1 placed")
+        quit(program)
+        due_days.push(saved_house().items[1].schedule?.due)
+      },
+    )
+  }
+
+  expect due_days[0].map(day => day + 1) == due_days[1]
+}

@@ -4,10 +4,12 @@ import fcntl
 import json
 import os
 import pty
+import re
 import select
 import struct
 import subprocess
 import termios
+import time
 
 
 class Visit:
@@ -21,13 +23,29 @@ class Visit:
             env={"HOME": os.getcwd(), "TERM": "xterm-256color"},
         )
         os.close(terminal)
+        self.output = b""
+
+    def screen(self):
+        """Plays the output so far. The program only places the cursor, erases and writes."""
+        rows = [[" "] * 81 for _ in range(24)]
+        row = column = 0
+        pattern = r"\x1b\[([^a-zA-Z]*)([a-zA-Z]|$)|(.)"
+        for numbers, command, char in re.findall(pattern, self.output.decode(errors="ignore")):
+            if command == "H":
+                row, column = (int(number) - 1 for number in numbers.split(";"))
+            elif command == "K":
+                start = 0 if numbers == "2" else column
+                rows[row][start:] = " " * (81 - start)
+            elif char:
+                rows[row][min(column, 80)] = char
+                column += 1
+        return "\n".join("".join(cells) for cells in rows)
 
     def press(self, keys, expected):
         os.write(self.keyboard, keys.encode())
-        output = b""
-        while expected.encode() not in output:
-            assert select.select([self.keyboard], [], [], 60)[0], (expected, output)
-            output += os.read(self.keyboard, 65536)
+        while expected not in self.screen():
+            assert select.select([self.keyboard], [], [], 60)[0], f"{expected}?\n{self.screen()}"
+            self.output += os.read(self.keyboard, 65536)
 
     def quit(self):
         os.write(self.keyboard, b"q")
@@ -52,5 +70,34 @@ def write_list(name, lines):
 write_list("planets.txt", ["Mercury", "Earth"])
 visit = Visit("planets.txt")
 visit.press("", "2 added")
+visit.press("\r", "Mercury")
+visit.press("\rquicksilver\r", "Earth")
+visit.press(" \r y y", "swings open")
 visit.quit()
-assert [item["text"] for item in saved_items().values()] == ["Mercury", "Earth"]
+
+write_list("planets.txt", ["Mercury", "Venus", "Earth"])
+visit = Visit("planets.txt")
+visit.press("", "0 to recall, 1 new")
+visit.quit()
+items = saved_items()
+assert {at: item["text"] for at, item in items.items()} == {1: "Mercury", 2: "Venus", 3: "Earth"}
+assert items[1]["reminder"] == "quicksilver"
+
+# Far more than anyone could learn: loaded, reversed, replaced, repeated, and as one long line.
+facts = [f"Fact number {number}" for number in range(50_000)]
+for lines, notice in [
+    (facts, "50000 added"),
+    (facts[::-1], "0 added, 50000 kept"),
+    ([f"Quite another thing, {number}" for number in range(50_000)], "50000 put away"),
+    (["Refrain"] * 20_000, "20000 added"),
+    ([" ".join(facts)], "1 added"),
+    ([" ".join(facts[::-1]).upper()], "1 put away"),
+]:
+    started = time.monotonic()
+    write_list("long.txt", lines)
+    visit = Visit("long.txt")
+    visit.press("", notice)
+    visit.press("p", "Something new")
+    visit.press(" \x1b", "1 placed")
+    visit.quit()
+    print(f"{notice}: {time.monotonic() - started:.1f} s")
