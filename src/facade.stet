@@ -12,7 +12,7 @@ const rows_per_floor = 4
 const ground_rows = 2
 
 const sky = Color.rgb(12, 16, 40)
-const brick = Color.rgb(84, 44, 36)
+const brick = Color.rgb(88, 30, 22)
 const lawn = Color.rgb(16, 44, 24)
 const stone = Style { color: :numbered(180), background: brick }
 

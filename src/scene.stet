@@ -26,14 +26,15 @@ pub const dust_gray = Color.numbered(246)
 const wood = Color.numbered(130)
 const floorboards = Color.rgb(66, 44, 28)
 
+// These are strong enough that a terminal with 256 colors doesn't round them to gray.
 const wall_colors = [
-  Color.rgb(24, 36, 72),
-  Color.rgb(72, 24, 36),
-  Color.rgb(20, 58, 44),
-  Color.rgb(54, 30, 72),
-  Color.rgb(16, 54, 66),
-  Color.rgb(62, 52, 20),
-  Color.rgb(70, 26, 62),
+  Color.rgb(12, 22, 80),
+  Color.rgb(80, 12, 22),
+  Color.rgb(8, 68, 20),
+  Color.rgb(52, 8, 84),
+  Color.rgb(4, 62, 72),
+  Color.rgb(68, 60, 4),
+  Color.rgb(76, 8, 62),
 ]
 
 const friezes: [Str] = [`/\`, "~", "o-", "<>", "v^"]
