@@ -13,3 +13,18 @@
 5. Once I've placed an item, it stays hidden until I've had my try at recalling it.
 6. A room's door is open just when I've recalled all that was due there.
 7. My house is still there next time, whatever stopped the program.
+
+## Other rules
+- A list is known by its file's name, without the folder or the extension. Another file with that name updates the same list.
+- Blank lines and spacing are ignored. A bullet or a number such as `3.` is shown with its item but isn't part of it, so renumbering moves nothing.
+- `--split` is remembered for each list. A sentence ends by Unicode's rules, or at a blank line, but not after an initial or a title such as "Dr.".
+- A file that's empty or isn't UTF-8 is refused, and then none of the files is loaded.
+- Nothing is ever deleted. A removed line or list is put away, and has its landmarks, reminders and reviews if it comes back. A line that's moved to another list is a new item there.
+- A line that replaces a nearly equal one is a correction: at most one character in ten differs, or one in a line of four or more. It keeps the landmark and the reminder, but its reviews start again. Any larger edit makes a new item.
+- A room starts with four landmarks and has space for eight. An added line goes between its neighbors if there's space, and otherwise in a new room. The walk follows the list, so it may then leave a room and come back.
+- Today's walk takes the lists in the order that they were first loaded, and includes new items. An item that has just been placed is due at once.
+- An item that's skipped, or revealed and not answered, keeps its date. A hint costs nothing.
+- Recalling an item before it's due changes nothing, but missing it counts.
+- A room has a film of dust after a miss or when an item is a day overdue, thick dust at 4 days, and cobwebs at 14.
+- A day begins at local midnight.
+- A house can be open in only one window. A change is saved a moment after it's made. If that fails, the screen says so and it's tried again, and if the last try fails the program exits with 1.

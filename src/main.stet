@@ -19,7 +19,7 @@ import ./view
 // Places your facts along a walk through a house. Each FILE is a list to add or update.
 data Options {
   files: List<cli.File>,
-  split: Split?,     // what an item is (lines, unless the list was last loaded by sentences)
+  split: Split?,     // how to cut up the files, which is remembered for each list
   house: cli.File?,  // keep the house in this folder
 }
 
