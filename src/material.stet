@@ -1,6 +1,5 @@
 // Cuts plain text into the things to be learned.
 import unicode
-import extra/ucd/breaks
 
 pub type Split = lines | sentences
 
@@ -32,27 +31,31 @@ fn cut_lines(text: Str) -> List<Line> {
   lines
 }
 
-// Unicode's rules would end a sentence at "Dr." or at the "F." of a name.
-fn ends_in_abbreviation(sentence: Str) -> Bool {
-  word = unicode.words(sentence).last()?.strip_suffix(".") else return false
-  is_initial = word.size == 1 and word[0] is 'A'..='Z' and word != "I"
-  is_initial or word is "Mr" | "Mrs" | "Ms" | "Dr" | "Prof" | "St"
+fn is_abbreviation(word: Str) -> Bool {
+  stem = word.strip_suffix(".") else return false
+  is_initial = stem.size == 1 and stem[0] is 'A'..='Z' and stem != "I"
+  is_initial or stem is "Mr" | "Mrs" | "Ms" | "Dr" | "Prof" | "St"
+}
+
+fn ends_sentence(word: Str, next: Str) -> Bool {
+  (unquoted, _) = unicode.split_suffix_where(word, c => c is '"' | '\'' | '”' | '’' | '»' | ')')
+  has_stop = unquoted.char_list().last() is some('.' | '!' | '?' | '…')
+  goes_on = next.chars.first() is some(c) and unicode.is_lower(c)
+  has_stop and not goes_on and not is_abbreviation(word)
 }
 
 // A blank line always ends a sentence, and any other line break counts as a space.
 fn cut_sentences(text: Str) -> List<Line> {
   var lines = List<Line>()
   for rows in text.lines().split_where(row => unicode.trim(row).is_empty()) {
-    paragraph = rows.flat_map(row => unicode.words(row)).join(" ")
-    var pending = ""
-    for sentence in breaks.sentences(paragraph) {
-      pending.add(sentence)
-      if ends_in_abbreviation(sentence) { continue }
-      lines.push(Line { text: pending.trim() })
-      pending.clear()
+    words = rows.flat_map(row => unicode.words(row))
+    var start = 0
+    for end in 1..=words.size {
+      if end == words.size or ends_sentence(words[end - 1], words[end]) {
+        lines.push(Line { text: words[start..end].join(" ") })
+        start = end
+      }
     }
-
-    if not pending.is_empty() { lines.push(Line { text: pending }) }
   }
 
   lines

@@ -34,6 +34,11 @@ test "prose is cut into sentences, however its lines are wrapped" {
   ]
 }
 
+test "a stop inside a sentence doesn't end it" {
+  text = each("“Why?” she asked.", "It is 3.14, e.g. for a circle.", "Wait… what?")
+  expect cut("{text} Next", :sentences) == [Line { text }, Line { text: "Next" }]
+}
+
 fn without_spaces(text: Str) -> Text { unicode.words(text).join("") }
 
 test "cutting loses nothing but spaces" (pieces: List<Size>, split: Split) {
