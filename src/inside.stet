@@ -109,7 +109,10 @@ pub fn show(edit app: App, today: Day, columns: Size, rows: Size) {
 
   ui.panel(card_title(app.house, current), height: :fill, padding: (1, 0), () => {
     // A new name for each card makes it start from its top.
-    ui.scroll("card {current.at} {current.phase}", takes_focus: false, () => {
+    card = "card {current.at} {current.phase}"
+    if ui.is_pressed(:up) { ui.scroll_by(card, -1) }
+    if ui.is_pressed(:down) { ui.scroll_by(card, 1) }
+    ui.scroll(card, takes_focus: false, () => {
       show_card(app.house, current)
       if not app.notice.is_empty() { ui.text(app.notice, quiet) }
     })

@@ -79,6 +79,8 @@ test "an item that's too long for its card can be scrolled" {
   var visitor = visitor_with("{"word ".repeat(600)} finis")
   expect not visitor.press("\r").contains("finis")
   expect visitor.press("\x1b[6~".repeat(20)).contains("finis")
+  expect visitor.press(up.repeat(50)).contains("Something new")
+  expect visitor.press(down.repeat(50)).contains("finis")
 }
 
 test "her reminder is the first hint, and an outline is the second" {
