@@ -18,6 +18,8 @@ pub data Floor {
 
 // An item whose line is removed leaves its floor's route but stays in `items`. So its landmark is
 // never given to another, and it's all still there if the line comes back.
+//
+// A saved house is tested against these claims as it's read, so they have to be quick.
 pub type House {
   pub readonly seed: Seed,
   pub readonly floors: List<Floor> = [],
@@ -26,6 +28,26 @@ pub type House {
   claim every floor in @floors {
     every landmark in floor.route { @items.has(landmark) }
   }
+  // A route passes only its own floor's items, and each of them once.
+  claim every at, floor in @floors {
+    every landmark in floor.route { @items.get(landmark)?.floor == at }
+  }
+  claim every floor in @floors { has_no_repeats(floor.route) }
+  // allow(slow-guard): There's a floor for each of her files, so there are few.
+  claim every b in 0..@floors.size {
+    every a in 0..b { @floors[a].name != @floors[b].name }
+  }
+  claim every _, item in @items { item.floor < @floors.size }
+
+fn has_no_repeats(landmarks: [Landmark]) -> Bool {
+  claim result == landmarks.all_distinct(landmark => landmark)
+  claim never panics
+  claim terminates
+
+  sorted = landmarks.sorted()
+  proof permutation_distinct(sorted, landmarks, landmark => landmark)
+  every at in 1..sorted.size { sorted[at - 1] != sorted[at] }
+}
 
 pub House is Json { is_saved = true }
 

@@ -85,11 +85,36 @@ test "if any file can't be used, none is loaded" with scenarios {
   })
 }
 
+const sound_house = `{"seed":1,"floors":[`
+  + `{"name":"a","route":[1,3],"labels":["",""]},{"name":"b","route":[9],"labels":[""]}],`
+  + `"items":[[1,{"floor":0,"text":"x"}],[3,{"floor":0,"text":"y"}],[9,{"floor":1,"text":"z"}],`
+  + `[11,{"floor":1,"text":"put away"}]]}`
+
+test "a sound house is read" with scenarios {
+  on_machine(() => {
+    write_file(saved_path, sound_house)
+    quit(open("", "3 new"))
+  })
+}
+
 test "a damaged house is left as it is" with scenarios {
-  damaged = each("", `{"seed":1,"floors":[{"name":"a","route":[1],"labels":[""]}]}`)
+  (sound, broken, reason) = each(
+    (sound_house, "", "must be JSON"),
+    (sound_house, `{"seed":1,"floors":[{"name":"a","route":[1],"labels":[""]}]}`, "breaks a rule"),
+    ("[1,3]", "[1,1]", "breaks a rule"),
+    ("[1,3]", "[1,9]", "breaks a rule"),
+    ("[1,3]", "[1,11]", "breaks a rule"),
+    (`"name":"b"`, `"name":"a"`, "breaks a rule"),
+    (`[11,{"floor":1`, `[11,{"floor":2`, "breaks a rule"),
+    ("[11,", "[9,", "appears twice"),
+    (`["",""]`, `[""]`, "floors[0]"),
+  )
+
+  damaged = sound_house.replace(sound, broken)
   on_machine(() => {
     write_file(saved_path, damaged)
     expect_refusal("lists/planets.txt", "house.json can't be read")
+    expect_refusal("", reason)
     expect read_file(saved_path) == damaged
   })
 }
