@@ -1,9 +1,10 @@
 // The state of a visit, and what she can do during one. There are no ports here, so the caller
 // says what day it is.
-import ./corrections
-import ./house { House }
+import ./building { reuses_landmarks, spells_out }
+import ./corrections { at_most_corrects }
+import ./house { House, keeps_places }
 import ./landmarks { room_of }
-import ./material { Split }
+import ./material { Line, Split }
 import ./rooms
 import ./schedule { Answer, Day }
 import ./tour { Tour }
@@ -19,26 +20,38 @@ pub type App {
   pub door_swing: Size = 0,  // how far the door that she has just opened has moved
   pub is_saved: Bool = true,
 }
+  claim every method { keeps_places(old @house, @house) }
 
 pub fn App.new(take house: House) -> App { App { house } }
 
+// Floor `at` is open and has just these lines, and nothing has moved to make way for them.
+spec fn is_loaded(before: House, after: House, at: Size, lines: [Line]) -> Bool {
+  after.floors.get(at) is some(floor)
+    and not floor.is_closed
+    and spells_out(after.items, at, floor.route, lines)
+    and at_most_corrects(before, after, floor.name, lines)
+    and reuses_landmarks(before.items, at, floor.route, lines)
+    and every other, was in before.floors { other == at or after.floors.get(other) == was }
+}
+
 // Unless she asks otherwise, a list is cut up as it was the last time.
 pub fn App.load(edit self, name: Str, contents: Str, asked: Split? = none) {
+  claim @house.find_floor(name) is some(at)
+    and is_loaded(old @house, @house, at, material.cut(contents, @house.floors[at].split))
+
   existing = @house.find_floor(name).map(at => copy @house.floors[at])
   split = asked else existing?.split else :lines
   lines = material.cut(contents, split)
   before = Set.of(existing?.route else [])
-  fixes = if @house.find_floor(name) is some(at) { corrections.find(@house, at, lines) } else { [] }
-  for fix in fixes { @house.correct(fix.landmark, fix.text) }
-
+  corrected = corrections.apply(edit @house, name, lines)
   floor = @house.load(name, lines, split)
   kept = @house.floors[floor].route.count(landmark => before.has(landmark))
   @notice.add("{name}: {lines.size - kept} added")
   if before.size > 0 {
-    @notice.add(", {kept - fixes.size} kept, {before.size - kept} put away")
+    @notice.add(", {kept - corrected} kept, {before.size - kept} put away")
   }
 
-  if not fixes.is_empty() { @notice.add(", {fixes.size} corrected") }
+  if corrected > 0 { @notice.add(", {corrected} corrected") }
   @notice.add(". ")
   @chosen = @house.open_floors().find(floor) else panic("a floor is open once it's loaded")
 }

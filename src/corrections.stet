@@ -2,10 +2,11 @@
 // doesn't cost her a landmark.
 import diff
 import ./house { House }
+import ./item { Item }
 import ./landmarks { Landmark }
 import ./material { Line }
 
-pub data Correction { landmark: Landmark, text: Text }
+data Correction { landmark: Landmark, text: Text }
 
 // At most one character in ten differs, or one in a line of at least four.
 fn is_slight_change(before: Str, after: Str) -> Bool {
@@ -28,6 +29,10 @@ fn changed_runs(before: [Text], after: [Text]) -> List<(List<Size>, List<Size>)>
 }
 
 fn propose(house: House, floor: Size, after: [Text]) -> List<Correction> {
+  claim every correction in result {
+    house.floors[floor].route.has(correction.landmark) and after.has(correction.text)
+  }
+
   route = house.floors[floor].route
   before = route.map(landmark => house.items[landmark].text)
   var found = List<Correction>()
@@ -55,7 +60,13 @@ fn texts_on(house: House, floor: Size) -> Set<Text> {
   texts
 }
 
-pub fn find(house: House, floor: Size, lines: [Line]) -> List<Correction> {
+fn find(house: House, floor: Size, lines: [Line]) -> List<Correction> {
+  // Only a line of this list is corrected, and only to a line of its new version.
+  claim every correction in result {
+    house.floors[floor].route.has(correction.landmark)
+      and any line in lines { line.text == correction.text }
+  }
+
   // An item that's still in the list is left alone.
   claim every correction in result {
     house.items.get(correction.landmark) is some(item)
@@ -72,4 +83,39 @@ pub fn find(house: House, floor: Size, lines: [Line]) -> List<Correction> {
   propose(house, floor, texts).filter(correction => {
     not wanted.has(house.items[correction.landmark].text) and not known.has(correction.text)
   })
+}
+
+// Each item is at its landmark and unchanged, unless it was in the list called `name` and its text
+// has left that list. It may then have the text of a line that's new there, and count as new.
+pub spec fn at_most_corrects(before: House, after: House, name: Str, lines: [Line]) -> Bool {
+  every landmark, item in before.items {
+    after.items.get(landmark) is some(now)
+      and (now == item
+        or (now == Item { ..item, text: now.text, schedule: none }
+          and before.floors.get(item.floor) is some(floor)
+          and floor.name == name
+          and floor.route.has(landmark)
+          and (every line in lines { line.text != item.text })
+          and (any line in lines { line.text == now.text })
+          and every _, other in before.items {
+            other.floor != item.floor or other.text != now.text
+          }))
+  }
+}
+
+// Mends the typos in the list that has this name, and returns how many there were.
+pub fn apply(edit house: House, name: Str, lines: [Line]) -> Size {
+  claim at_most_corrects(old house, house, name, lines)
+  claim house.seed == (old house).seed and house.floors == (old house).floors
+
+  floor = house.find_floor(name) else return 0
+  fixes = find(house, floor, lines)
+  for fix in fixes {
+    invariant at_most_corrects(old house, house, name, lines)
+    invariant house.seed == (old house).seed and house.floors == (old house).floors
+
+    house.correct(fix.landmark, fix.text)
+  }
+
+  fixes.size
 }

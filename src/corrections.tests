@@ -25,3 +25,12 @@ test "a line that only moved isn't taken over by one like it" {
 test "a line that comes back isn't a correction of one like it" {
   expect corrected(["Henry VII\nHenry VIII", "Henry VII", "Henry VIII"]).is_empty()
 }
+
+test "a line of another list is never corrected" {
+  var house = House.new(0)
+  _ = house.load("first", material.cut("Mercruy"))
+  _ = house.load("second", material.cut("Venus\nMercruy"))
+  expect apply(edit house, "third", material.cut("Mercury")) == 0
+  expect apply(edit house, "second", material.cut("Venus\nMercury")) == 1
+  expect house.items.values().map(item => item.text) == ["Mercruy", "Venus", "Mercury"]
+}

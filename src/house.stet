@@ -38,6 +38,13 @@ pub type House {
     every a in 0..b { @floors[a].name != @floors[b].name }
   }
   claim every _, item in @items { item.floor < @floors.size }
+  claim every method { keeps_places(old self, self) }
+
+// Every item is still at its landmark and in its list, and the landmarks look as they did.
+pub spec fn keeps_places(before: House, after: House) -> Bool {
+  after.seed == before.seed
+    and every landmark, item in before.items { after.items.get(landmark)?.floor == item.floor }
+}
 
 fn has_no_repeats(landmarks: [Landmark]) -> Bool {
   claim result == landmarks.all_distinct(landmark => landmark)
