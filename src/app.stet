@@ -2,9 +2,11 @@
 // says what day it is.
 import ./building { reuses_landmarks, spells_out }
 import ./corrections { at_most_corrects }
-import ./house { House, keeps_places }
+import ./excerpts { is_excerpt }
+import ./house { House, keeps_places, restores_copies }
+import ./item { wording }
 import ./landmarks { room_of }
-import ./material { Line, Split }
+import ./material { Line, Split, texts_of }
 import ./rooms
 import ./schedule { Answer, Day }
 import ./tour { Tour }
@@ -31,11 +33,17 @@ spec fn is_loaded(before: House, after: House, at: Size, lines: [Line]) -> Bool 
     and spells_out(after.items, at, floor.route, lines)
     and at_most_corrects(before, after, floor.name, lines)
     and reuses_landmarks(before.items, at, floor.route, lines)
+    and restores_copies(before, after, at, lines)
     and every other, was in before.floors { other == at or after.floors.get(other) == was }
 }
 
 // Unless she asks otherwise, a list is cut up as it was the last time.
 pub fn App.load(edit self, name: Str, contents: Str, asked: Split? = none) {
+  claim @house.find_floor(name) == ((old @house).find_floor(name) else (old @house).floors.size)
+  claim if asked is some(split) {
+    @house.find_floor(name) is some(at) and @house.floors[at].split == split
+  }
+
   claim @house.find_floor(name) is some(at)
     and is_loaded(old @house, @house, at, material.cut(contents, @house.floors[at].split))
 
@@ -43,6 +51,7 @@ pub fn App.load(edit self, name: Str, contents: Str, asked: Split? = none) {
   split = asked else existing?.split else :lines
   lines = material.cut(contents, split)
   before = Set.of(existing?.route else [])
+  proof if @house.find_floor(name) is some(at) { corrections.excerpts_are_seen(@house, at, lines) }
   corrected = corrections.apply(edit @house, name, lines)
   floor = @house.load(name, lines, split)
   kept = @house.floors[floor].route.count(landmark => before.has(landmark))
@@ -54,6 +63,46 @@ pub fn App.load(edit self, name: Str, contents: Str, asked: Split? = none) {
   if corrected > 0 { @notice.add(", {corrected} corrected") }
   @notice.add(". ")
   @chosen = @house.open_floors().find(floor) else panic("a floor is open once it's loaded")
+}
+
+// However a new list is cut down, and however often, every line has its first landmark when the
+// whole list is loaded again. That includes each copy of a repeated line.
+pub fn whole_list_comes_back(
+  edit app: App,
+  name: Str,
+  whole: Str,
+  cuts: [Text],
+  split: Split,
+) -> Bool {
+  proved require app.house.find_floor(name) is none
+  proved require every cut in cuts {
+    is_excerpt(texts_of(material.cut(cut, split)), texts_of(material.cut(whole, split)))
+  }
+
+  proved require not material.cut(whole, split).is_empty()
+
+  claim result
+
+  lines = material.cut(whole, split)
+  at = app.house.floors.size
+  app.load(name, whole, split)
+  first = copy app.house.floors[at].route
+  for cut in cuts {
+    invariant app.house.find_floor(name) == at
+    invariant app.house.floors[at].full_route == first
+    invariant spells_out(app.house.items, at, first, lines)
+
+    prove wording(app.house.items, first) == texts_of(lines)
+    prove is_excerpt(texts_of(material.cut(cut, split)), wording(app.house.items, first))
+    spec before = app.house
+    app.load(name, cut, split)
+    prove restores_copies(before, app.house, at, material.cut(cut, split))
+  }
+
+  prove wording(app.house.items, first) == texts_of(lines)
+  proof excerpts.is_its_own_excerpt(texts_of(lines))
+  app.load(name, whole, split)
+  app.house.floors[at].route == first
 }
 
 // Returns none if the house is empty.

@@ -1,8 +1,9 @@
 // Gives a list's lines their landmarks, building new ones where they're needed.
-import ./item { Item, Items }
+import ./full_route { is_full }
+import ./item { Item, Items, wording }
 import ./landmarks { Landmark, Room, room_of, spots_per_room }
 import ./matching { holds }
-import ./material { Line }
+import ./material { Line, texts_of }
 
 // Rooms are furnished at every other spot, starting from this one. That leaves a gap for a line
 // that's added later.
@@ -68,13 +69,49 @@ pub spec fn reuses_landmarks(before: Items, floor: Size, route: [Landmark], line
   }
 }
 
+// If there was already a way to spell out the lines, as `spare` does, none needs a new landmark.
+pub proof fn builds_nothing(
+  before: Items,
+  after: Items,
+  floor: Size,
+  route: [Landmark],
+  spare: [Landmark],
+  lines: [Line],
+) {
+  require keeps_every_item(before, after) and spells_out(after, floor, route, lines)
+  require reuses_landmarks(before, floor, route, lines) and spells_out(before, floor, spare, lines)
+
+  claim every at in 0..route.size { before.has(route[at]) } by {
+    // Otherwise the route would have all of that line's spare copies, and a new one as well.
+    if not before.has(route[at]) {
+      mixed = range_list(0, lines.size).map(line => {
+        if lines[line].text == lines[at].text { spare[line] } else { route[line] }
+      })
+
+      prove mixed.all_distinct(landmark => landmark)
+      prove every line in 0..lines.size { route.has(mixed[line]) and mixed[line] != route[at] }
+      pigeonhole(mixed, landmark => landmark, route)
+    }
+  }
+}
+
 // Returns the floor's new route.
-pub fn furnish(edit items: Items, floor: Size, route: [Landmark], lines: [Line]) -> List<Landmark> {
+pub fn furnish(
+  edit items: Items,
+  floor: Size,
+  route: [Landmark],
+  full: [Landmark],
+  lines: [Line],
+) -> List<Landmark> {
+  proved require is_full(full, items, floor)
+
   claim keeps_every_item(old items, items)
   claim spells_out(items, floor, result, lines)
   claim reuses_landmarks(old items, floor, result, lines)
+  claim every landmark, _ in items { (old items).has(landmark) or result.has(landmark) }
+  claim if texts_of(lines) == wording(old items, full) { result == full }
 
-  found = matching.find_landmarks(items, floor, route, lines)
+  found = matching.find_landmarks(items, floor, route, full, lines)
   next = next_found(found)
   var built = List<Landmark>(), unbuilt: Room = 0
   for at, line in lines {

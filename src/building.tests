@@ -2,7 +2,8 @@
 fn route_after(versions: [Str]) -> List<Landmark> {
   var items = Items(), route = List<Landmark>()
   for version in versions {
-    route = furnish(edit items, 0, route, version.char_list().map(c => Line { text: "{c}" }))
+    full = full_route.guess(items, 0, route)
+    route = furnish(edit items, 0, route, full, version.char_list().map(c => Line { text: "{c}" }))
   }
 
   route
@@ -27,7 +28,7 @@ test "a removed line's landmark waits for it" {
 
 test "two lists never share a room" {
   var items = Items()
-  expect furnish(edit items, 0, [], [Line { text: "a" }]) == [1]
-  expect furnish(edit items, 1, [], [Line { text: "a" }]) == [9]
-  expect furnish(edit items, 0, [1], [Line { text: "a" }, Line { text: "b" }]) == [1, 3]
+  expect furnish(edit items, 0, [], [], [Line { text: "a" }]) == [1]
+  expect furnish(edit items, 1, [], [], [Line { text: "a" }]) == [9]
+  expect furnish(edit items, 0, [1], [1], [Line { text: "a" }, Line { text: "b" }]) == [1, 3]
 }

@@ -1,9 +1,11 @@
 // The house: a floor for each list, and an item at each landmark.
 import json { Json }
 import ./building { keeps_every_item, reuses_landmarks, spells_out }
-import ./item { Item, Items }
-import ./landmarks { Landmark, Seed }
-import ./material { Line, Split }
+import ./excerpts { is_excerpt }
+import ./full_route
+import ./item { Item, Items, texts_at, wording }
+import ./landmarks { Landmark, Seed, has_no_repeats }
+import ./material { Line, Split, texts_of }
 import ./schedule { Answer, Day, Schedule }
 
 // `route` has the landmark of each line of the list, in order, and `labels` has its number or
@@ -12,6 +14,7 @@ pub data Floor {
   name: Text,
   route: List<Landmark> = [],
   labels: List<Text> = [],
+  full_route: List<Landmark> = [],  // with the lines that are put away, or empty in an older house
   split: Split = :lines,
   is_closed: Bool = false,
 } where labels.size == route.size
@@ -38,22 +41,15 @@ pub type House {
     every a in 0..b { @floors[a].name != @floors[b].name }
   }
   claim every _, item in @items { item.floor < @floors.size }
+  claim every at, floor in @floors {
+    floor.full_route.is_empty() or full_route.check(floor.full_route, @items, at)
+  }
   claim every method { keeps_places(old self, self) }
 
 // Every item is still at its landmark and in its list, and the landmarks look as they did.
 pub spec fn keeps_places(before: House, after: House) -> Bool {
   after.seed == before.seed
     and every landmark, item in before.items { after.items.get(landmark)?.floor == item.floor }
-}
-
-fn has_no_repeats(landmarks: [Landmark]) -> Bool {
-  claim result == landmarks.all_distinct(landmark => landmark)
-  claim never panics
-  claim terminates
-
-  sorted = landmarks.sorted()
-  proof permutation_distinct(sorted, landmarks, landmark => landmark)
-  every at in 1..sorted.size { sorted[at - 1] != sorted[at] }
 }
 
 pub House is Json { is_saved = true }
@@ -64,21 +60,55 @@ pub fn House.find_floor(self, name: Str) -> Size? {
   @floors.find_where(floor => floor.name == name)
 }
 
+// A list's full route is the one that it's first given. Leaving lines out doesn't change that, and
+// putting them all back returns to it.
+pub spec fn restores_copies(before: House, after: House, at: Size, lines: [Line]) -> Bool {
+  now = after.floors.get(at) else return false
+  was = before.floors.get(at) else return now.full_route == now.route
+  if was.full_route.is_empty() { return true }
+  whole = wording(before.items, was.full_route)
+  if not is_excerpt(texts_of(lines), whole) { return true }
+  now.full_route == was.full_route
+    and keeps_every_item(before.items, after.items)
+    and (texts_of(lines) != whole or now.route == was.full_route)
+}
+
 // Makes `lines` the list that has this name, and returns its floor.
 pub fn House.load(edit self, name: Str, lines: [Line], split: Split = :lines) -> Size {
   claim result == ((old self).find_floor(name) else old @floors.size)
   claim result < @floors.size and @floors[result].name == name and not @floors[result].is_closed
+  claim @floors[result].split == split
   claim spells_out(@items, result, @floors[result].route, lines)
 
   // Nothing that was there is moved, changed or lost.
   claim @seed == old @seed and keeps_every_item(old @items, @items)
   claim reuses_landmarks(old @items, result, @floors[result].route, lines)
   claim every at, floor in old @floors { at == result or @floors.get(at) == floor }
+  claim restores_copies(old self, self, result, lines)
 
   at = @find_floor(name) else @floors.size
   if at == @floors.size { @floors.push(Floor { name }) }
-  route = building.furnish(edit @items, at, @floors[at].route, lines)
-  @floors[at] = Floor { name, route, labels: lines.map(line => line.label), split }
+  var full = @floors[at].full_route
+  if full.is_empty() { full = full_route.guess(@items, at, @floors[at].route) }
+
+  places = excerpts.find(texts_of(lines), texts_at(@items, full))
+  route = building.furnish(edit @items, at, @floors[at].route, full, lines)
+  if places is some(kept) {
+    spec spare = kept.map(place => full[place])
+    proof building.builds_nothing(old @items, @items, at, route, spare, lines)
+  } else {
+    full = full_route.weave(full, route)
+  }
+
+  prove full_route.is_full(full, @items, at)
+  prove every other, floor in old @floors {
+    other == at
+      or floor.full_route.is_empty()
+      or full_route.is_full(floor.full_route, @items, other)
+  }
+
+  labels = lines.map(line => line.label)
+  @floors[at] = Floor { name, route, labels, full_route: full, split }
   at
 }
 

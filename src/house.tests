@@ -60,3 +60,36 @@ test "adding lines around repeated ones keeps the old landmarks in their order" 
   _ = house.load("song", lines.map(((word, _)) => Line { text: word.name }))
   expect house.floors[0].route.filter(landmark => before.has(landmark)) == before
 }
+
+// Loads a version of the song, with a line for each letter, and returns its route.
+fn House.sing(edit self, letters: Str) -> List<Landmark> {
+  floor = @load("song", letters.char_list().map(letter => Line { text: "{letter}" }))
+  @floors[floor].route
+}
+
+// Loads each version in turn, and returns the last route.
+fn route_after(versions: [Str]) -> List<Landmark> {
+  var house = House.new(0)
+  for version in versions { _ = house.sing(version) }
+  house.floors[0].route
+}
+
+test "each copy of a refrain has its own landmark when the whole list comes back" {
+  expect route_after(["ARBRCR", "AR", "ARCR", "ARBRCR"]) == [1, 3, 5, 7, 9, 11]
+  expect route_after(["ARBRCR", "BR", "R", "ARB", "ARBRCR"]) == [1, 3, 5, 7, 9, 11]
+}
+
+test "the whole list is the latest one, with its added and moved lines" {
+  expect route_after(["ARBR", "ARXRBR", "XR", "ARXRBR"]) == route_after(["ARBR", "ARXRBR"])
+  expect route_after(["ARBRCR", "CRARBR", "AR", "CRARBR"]) == [9, 11, 1, 3, 5, 7]
+}
+
+test "a house that was saved without full routes gets its refrains back" {
+  var house = json.decode_saved<House>(
+    `{"seed":1,"floors":[{"name":"song","route":[1,3],"labels":["",""]}],"items":[`
+      + `[1,{"floor":0,"text":"A"}],[3,{"floor":0,"text":"R"}],[5,{"floor":0,"text":"B"}],`
+      + `[7,{"floor":0,"text":"R"}],[9,{"floor":0,"text":"C"}],[11,{"floor":0,"text":"R"}]]}`
+  )
+  _ = house.sing("ARCR")
+  expect house.sing("ARBRCR") == [1, 3, 5, 7, 9, 11]
+}

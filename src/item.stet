@@ -18,3 +18,14 @@ pub fn Item.is_due(self, today: Day) -> Bool {
   schedule = @schedule else return true
   schedule.is_due(today)
 }
+
+// What she'd read along a route.
+pub spec fn wording(items: Items, route: [Landmark]) -> [Text] {
+  route.map(landmark => items.get(landmark)?.text else "")
+}
+
+pub fn texts_at(items: Items, route: [Landmark]) -> List<Text> {
+  claim result == wording(items, route)
+
+  route.map(landmark => items[landmark].text)
+}

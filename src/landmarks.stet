@@ -13,6 +13,16 @@ pub const spots_per_room = 8
 pub fn room_of(landmark: Landmark) -> Room { landmark / spots_per_room }
 pub fn spot_of(landmark: Landmark) -> Size { landmark % spots_per_room }
 
+pub fn has_no_repeats(landmarks: [Landmark]) -> Bool {
+  claim result == landmarks.all_distinct(landmark => landmark)
+  claim never panics
+  claim terminates
+
+  sorted = landmarks.sorted()
+  proof permutation_distinct(sorted, landmarks, landmark => landmark)
+  every at in 1..sorted.size { sorted[at - 1] != sorted[at] }
+}
+
 const objects: [Str; 31] = [
   "grandfather clock", "owl", "piano", "cactus", "suit of armor", "bathtub", "telescope", "cat",
   "fireplace", "sailing ship", "hourglass", "throne", "octopus", "birdcage", "anchor", "teapot",

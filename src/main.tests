@@ -107,6 +107,9 @@ test "a damaged house is left as it is" with scenarios {
     (`"name":"b"`, `"name":"a"`, "breaks a rule"),
     (`[11,{"floor":1`, `[11,{"floor":2`, "breaks a rule"),
     ("[11,", "[9,", "appears twice"),
+    (`"route":[9]`, `"route":[9],"full_route":[9]`, "breaks a rule"),
+    (`"route":[9]`, `"route":[9],"full_route":[9,11,9]`, "breaks a rule"),
+    (`"route":[9]`, `"route":[9],"full_route":[9,11,1]`, "breaks a rule"),
     (`["",""]`, `[""]`, "floors[0]"),
   )
 

@@ -1,8 +1,9 @@
 // Works out which lines of an edited list are already in the house.
 import diff
-import ./item { Items }
+import ./full_route { is_full }
+import ./item { Items, texts_at, wording }
 import ./landmarks { Landmark }
-import ./material { Line }
+import ./material { Line, texts_of }
 
 pub fn holds(items: Items, landmark: Landmark, floor: Size, text: Str) -> Bool {
   items.get(landmark) is some(item) and item.floor == floor and item.text == text
@@ -42,13 +43,16 @@ fn index_by_text(items: Items, floor: Size, route: [Landmark]) -> Map<Text, List
 }
 
 // Returns the landmark that each line already has on this floor, or none for a line that's new.
-// `route` is the list as it was.
+// `route` is the list as it was, and `full` has the lines that were put away too.
 pub fn find_landmarks(
   items: Items,
   floor: Size,
   route: [Landmark],
+  full: [Landmark],
   lines: [Line],
 ) -> List<Landmark?> {
+  proved require is_full(full, items, floor)
+
   claim result.size == lines.size
   claim every at, found in result {
     if found is some(landmark) { holds(items, landmark, floor, lines[at].text) }
@@ -67,12 +71,18 @@ pub fn find_landmarks(
     }
   }
 
+  claim if texts_of(lines) == wording(items, full) {
+    every at, landmark in full { result[at] == landmark }
+  }
+
+  texts = texts_of(lines)
+  if texts == texts_at(items, full) { return full.map(landmark => some(landmark)) }
+
   var pairing = Pairing { landmarks: List.filled(lines.size, none), lines: Map() }
 
   // Lines that are still in the same order go first, so that each copy of a refrain is known by
   // its neighbors.
-  old_texts = route.map(landmark => items[landmark].text)
-  for change in diff.items(old_texts, lines.map(line => line.text)) {
+  for change in diff.items(texts_at(items, route), texts) {
     if change is :same(before, at) and holds(items, route[before], floor, lines[at].text) {
       pairing.offer(at, route[before])
     }

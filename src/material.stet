@@ -7,6 +7,8 @@ pub type Split = lines | sentences
 // renumbering a list doesn't make its lines look new.
 pub data Line { text: Text, label: Text = "" }
 
+pub fn texts_of(lines: [Line]) -> List<Text> { lines.map(line => line.text) }
+
 fn is_label(word: Str) -> Bool {
   if word is "-" | "*" | "•" { return true }
   digits = word.strip_suffix(".") else word.strip_suffix(")") else return false

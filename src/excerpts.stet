@@ -1,0 +1,42 @@
+// Tells whether one list is another with some of its lines left out.
+
+// Taking the lines at `places` from `whole`, in order, gives `part`.
+pub spec fn picks(places: [Size], part: [Text], whole: [Text]) -> Bool {
+  places.size == part.size
+    and (every at, place in places { place < whole.size and whole[place] == part[at] })
+    and every b in 0..places.size {
+      every a in 0..b { places[a] < places[b] }
+    }
+}
+
+pub spec fn is_excerpt(part: [Text], whole: [Text]) -> Bool {
+  any places: List<Size> { picks(places, part, whole) }
+}
+
+pub proof fn is_its_own_excerpt(whole: [Text]) {
+  claim is_excerpt(whole, whole)
+
+  prove picks(range_list(0, whole.size), whole, whole)
+}
+
+// Returns the earliest places in `whole` that give `part`, or none if it isn't an excerpt.
+pub fn find(part: [Text], whole: [Text]) -> List<Size>? {
+  claim if result is some(places) { picks(places, part, whole) }
+  claim (result is not none) == is_excerpt(part, whole)
+
+  var places = List<Size>()
+  for at, text in whole {
+    invariant places.size <= part.size and picks(places, part[..places.size], whole[..at])
+    invariant every other: List<Size> {
+      if picks(other, part, whole) and places.size < part.size { at <= other[places.size] }
+    }
+
+    if part.get(places.size) == text { places.push(at) }
+  }
+
+  if places.size == part.size { places } else { none }
+}
+
+expect find(["a", "c"], ["a", "b", "a", "c"]) == [0, 3]
+expect find(["c", "a"], ["a", "b", "a", "c"]) is none
+expect find([], []) == [] and find(["a", "a"], ["a"]) is none
