@@ -93,3 +93,73 @@ test "a house that was saved without full routes gets its refrains back" {
   _ = house.sing("ARCR")
   expect house.sing("ARBRCR") == [1, 3, 5, 7, 9, 11]
 }
+
+test "a refrain comes back with its verse" {
+  expect route_after(["ARBRCR", "AR", "ARCR"]) == [1, 3, 9, 11]
+  expect route_after(["ARBRCR", "AR", "BR"]) == [5, 7]
+  expect route_after(["ARBRCR", "AR", "CRAR"]) == [9, 11, 1, 3]
+  expect route_after(["RARBRC", "C", "RC"]) == [9, 11]
+}
+
+test "a refrain comes back although other lines have come and gone" {
+  expect route_after(["ARBRCR", "AR", "ARCRX", "YARBRCR"])[1..] == [1, 3, 5, 7, 9, 11]
+  expect route_after(["ARBRCRZ", "ARBRCR", "AR", "ARCR", "ARBRCR"]) == [1, 3, 5, 7, 9, 11]
+}
+
+test "a copy that she's using isn't traded for one that was put away" {
+  expect route_after(["ARBRCR", "BR", "R", "ARB"]) == [1, 7, 5]
+  expect route_after(["ARBRCXY", "ABRCX", "ARCX", "ARCY"]) == [1, 7, 9, 13]
+}
+
+// The model knows which copy each line is. `kept` says which parts of the song are in a version.
+fn only_kept<T: Copy>(parts: [List<T>], kept: u8) -> List<T> {
+  var chosen = List<T>()
+  for at, part in parts {
+    if (kept >> at) & 1 == 1 { chosen.extend(part) }
+  }
+
+  chosen
+}
+
+test "whichever verses she keeps, each has its own refrain" (versions: List<u8>) {
+  refrain = each("R", "RS", "RSR")
+  verses = ["A", "B", "C", "D", "E"].map(verse => "{verse}{refrain}".char_list())
+  var house = House.new(0)
+  homes = house.sing(only_kept(verses, 31).map(letter => "{letter}").join(""))
+  for kept in versions {
+    route = house.sing(only_kept(verses, kept).map(letter => "{letter}").join(""))
+    expect route == only_kept(homes.chunks(refrain.size + 1).map(verse => copy verse), kept)
+  }
+}
+
+// Z is dropped for good, so the song is no longer the whole of its full route.
+test "however a song is cut down, it comes back as it was" (versions: List<u8>) {
+  song = each("ARBRCRDR", "RARBRCRD", "RSRSRSRS", "RRRRARRR", "ARSRBSRR")
+  var house = House.new(0)
+  _ = house.sing("{song[..3]}Z{song[3..]}")
+  first = house.sing(song)
+  letters = song.char_list().map(letter => List.filled(1, "{letter}"))
+  for kept in versions { _ = house.sing(only_kept(letters, kept).join("")) }
+  expect house.sing(song) == first
+}
+
+type Letter = a | b | r | s
+
+fn spelled(letters: [Letter]) -> Text { letters.map(letter => letter.name).join("") }
+
+test "after any edits, adding lines puts none away, and removing lines moves none" (
+  earlier: List<List<Letter>>,
+  last: List<(Letter, Bool)>,
+) {
+  var house = House.new(0)
+  for version in earlier { _ = house.sing(spelled(version)) }
+  longer = spelled(last.map(((letter, _)) => letter))
+  shorter = spelled(last.filter(((_, stays)) => stays).map(((letter, _)) => letter))
+
+  before = house.sing(shorter)
+  added = house.sing(longer)
+  expect before.all(landmark => added.has(landmark))
+  left = house.sing(shorter)
+  expect added.filter(landmark => left.has(landmark)) == left
+  expect house.sing(shorter) == left
+}

@@ -1,6 +1,6 @@
 // Works out which lines of an edited list are already in the house.
-import diff
 import ./full_route { is_full }
+import ./guessing
 import ./item { Items, texts_at, wording }
 import ./landmarks { Landmark }
 import ./material { Line, texts_of }
@@ -79,16 +79,13 @@ pub fn find_landmarks(
   if texts == texts_at(items, full) { return full.map(landmark => some(landmark)) }
 
   var pairing = Pairing { landmarks: List.filled(lines.size, none), lines: Map() }
-
-  // Lines that are still in the same order go first, so that each copy of a refrain is known by
-  // its neighbors.
-  for change in diff.items(texts_at(items, route), texts) {
-    if change is :same(before, at) and holds(items, route[before], floor, lines[at].text) {
-      pairing.offer(at, route[before])
+  for guess in guessing.guess(items, route, full, texts) {
+    if holds(items, guess.landmark, floor, lines[guess.line].text) {
+      pairing.offer(guess.line, guess.landmark)
     }
   }
 
-  // That leaves the lines that were moved, or were taken out and have come back.
+  // A line that's left takes any free item with its text.
   index = index_by_text(items, floor, route)
   for at, line in lines {
     invariant every done in 0..at {

@@ -1,0 +1,148 @@
+// Guesses which item each line of an edited list is. That's only in doubt for the copies of a
+// repeated line, and matching.stet checks every guess before it's used.
+import diff
+import ./excerpts
+import ./item { Items, texts_at }
+import ./landmarks { Landmark }
+
+pub data Guess { line: Size, landmark: Landmark }
+
+// A stretch with more ways to pair a line with an item isn't searched, which keeps loading quick.
+const most_pairs = 1_000_000
+
+// The nearest lines on either side that aren't repeated, by their landmarks.
+data Context { before: Landmark?, after: Landmark? }
+
+// An item, with its context in the full route and, unless it's put away, on the route.
+data Slot { landmark: Landmark, text: Str, home: Context, now: Context? }
+data Wanted { line: Size, text: Str, context: Context }
+
+fn tally(texts: [Text]) -> Map<Text, Int> {
+  var counts = Map<Text, Int>()
+  for text in texts { counts.increment(text) }
+  counts
+}
+
+fn contexts(texts: [Text], singles: Map<Text, Landmark>) -> List<Context> {
+  var around = List.filled(texts.size, Context { before: none, after: none })
+  for at in 1..texts.size {
+    around[at].before = singles.get(texts[at - 1]) else around[at - 1].before
+  }
+
+  for at in reverse 1..texts.size {
+    around[at - 1].after = singles.get(texts[at]) else around[at].after
+  }
+
+  around
+}
+
+// Pairing one more line outweighs all else. Next, a refrain belongs to the verse that it follows.
+fn worth(slot: Slot, wanted: Wanted) -> Int {
+  Context { before, after } = wanted.context
+  follows = before is not none and (slot.home.before == before or slot.now?.before == before)
+  precedes = after is not none and slot.home.after == after
+  8 * most_pairs + 4 * Int(follows) + 2 * Int(slot.now is not none) + Int(precedes)
+}
+
+// The pairs, in order, that are worth the most.
+fn best_pairs(slots: [Slot], lines: [Wanted]) -> List<Guess> {
+  if slots.size * lines.size > most_pairs { return [] }
+
+  // best[s][l] is the most that can be had from slots[s..] and lines[l..].
+  var best = List.filled(slots.size + 1, List.filled(lines.size + 1, 0))
+  for s, slot in reverse slots {
+    for l, line in reverse lines {
+      paired = if slot.text == line.text { worth(slot, line) + best[s + 1][l + 1] } else { 0 }
+      best[s][l] = max(paired, max(best[s + 1][l], best[s][l + 1]))
+    }
+  }
+
+  var pairs = List<Guess>(), s = 0, l = 0
+  while s < slots.size and l < lines.size {
+    if slots[s].text == lines[l].text
+        and best[s][l] == worth(slots[s], lines[l]) + best[s + 1][l + 1] {
+      pairs.push(Guess { line: lines[l].line, landmark: slots[s].landmark })
+      s += 1
+      l += 1
+    } else if best[s][l] == best[s][l + 1] {
+      l += 1
+    } else {
+      s += 1
+    }
+  }
+
+  pairs
+}
+
+// Lays the lines along the full route. Those that occur once split the search into short stretches.
+fn align(slots: [Slot], lines: [Wanted], is_single: fn(Str) -> Bool) -> List<Guess> {
+  var pairs = List<Guess>(), first_slot = 0, first_line = 0
+  for change in diff.items(slots.map(slot => slot.text), lines.map(line => line.text)) {
+    if change is :same(slot, line) and is_single(lines[line].text) {
+      pairs += best_pairs(slots[first_slot..slot], lines[first_line..line])
+      pairs.push(Guess { line, landmark: slots[slot].landmark })
+      first_slot = slot + 1
+      first_line = line + 1
+    }
+  }
+
+  pairs + best_pairs(slots[first_slot..], lines[first_line..])
+}
+
+// A verse that comes back somewhere else brings its own refrain.
+fn by_verse(slots: [Slot], lines: [Wanted]) -> List<Guess> {
+  var waiting = Map<(Landmark?, Text), List<Landmark>>()
+  for slot in reverse slots {
+    waiting.get_or_insert((slot.home.before, slot.text), []).push(slot.landmark)
+  }
+
+  var pairs = List<Guess>()
+  for wanted in lines {
+    edit same = waiting.get((wanted.context.before, wanted.text)) else continue
+    if same.pop() is some(landmark) { pairs.push(Guess { line: wanted.line, landmark }) }
+  }
+
+  pairs
+}
+
+// Returns the likeliest guesses first. `route` is the list as it was.
+pub fn guess(items: Items, route: [Landmark], full: [Landmark], texts: [Text]) -> List<Guess> {
+  (was, whole) = (texts_at(items, route), texts_at(items, full))
+  stayed = diff.items(was, texts).filter_map(change => {
+    if change is :same(before, line) { Guess { line, landmark: route[before] } } else { none }
+  })
+
+  (had, known, wanted) = (tally(was), tally(whole), tally(texts))
+  brings_back =
+    known.any((text, count) => min(count, wanted.get(text) else 0) > (had.get(text) else 0))
+  if not brings_back { return stayed }
+
+  var singles = Map<Text, Landmark>()
+  for at, text in whole {
+    if known[text] == 1 { singles[text] = full[at] }
+  }
+
+  var on_route = Map<Landmark, Context>()
+  for at, context in contexts(was, singles) { on_route[route[at]] = context }
+
+  (homes, around) = (contexts(whole, singles), contexts(texts, singles))
+  slots = List.filled_by(full.size, at => Slot {
+    landmark: full[at],
+    text: whole[at],
+    home: homes[at],
+    now: on_route.get(full[at]),
+  })
+
+  lines =
+    List.filled_by(texts.size, line => Wanted { line, text: texts[line], context: around[line] })
+  aligned = align(slots, lines, text => singles.has(text) and wanted[text] == 1)
+
+  // Adding lines leaves the others as they are, unless that puts every line where it belongs.
+  kept = aligned.map(pair => pair.landmark).filter(landmark => on_route.has(landmark))
+  is_harmless = kept == route or (kept.size == route.size and aligned.size == texts.size)
+  if not is_harmless and excerpts.find(was, texts) is not none {
+    stayed + by_verse(slots, lines) + aligned
+  } else {
+    aligned + stayed + by_verse(slots, lines)
+  }
+}
