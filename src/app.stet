@@ -3,7 +3,7 @@
 import ./building { reuses_landmarks, spells_out }
 import ./corrections { at_most_corrects }
 import ./excerpts { is_excerpt }
-import ./house { House, keeps_places, restores_copies }
+import ./house { House, keeps_places, leaves_the_rest, restores_copies }
 import ./item { wording }
 import ./landmarks { room_of }
 import ./material { Line, Split, texts_of }
@@ -33,6 +33,7 @@ spec fn is_loaded(before: House, after: House, at: Size, lines: [Line]) -> Bool 
     and spells_out(after.items, at, floor.route, lines)
     and at_most_corrects(before, after, floor.name, lines)
     and reuses_landmarks(before.items, at, floor.route, lines)
+    and leaves_the_rest(before, after, at, lines)
     and restores_copies(before, after, at, lines)
     and every other, was in before.floors { other == at or after.floors.get(other) == was }
 }
@@ -51,7 +52,6 @@ pub fn App.load(edit self, name: Str, contents: Str, asked: Split? = none) {
   split = asked else existing?.split else :lines
   lines = material.cut(contents, split)
   before = Set.of(existing?.route else [])
-  proof if @house.find_floor(name) is some(at) { corrections.excerpts_are_seen(@house, at, lines) }
   corrected = corrections.apply(edit @house, name, lines)
   floor = @house.load(name, lines, split)
   kept = @house.floors[floor].route.count(landmark => before.has(landmark))

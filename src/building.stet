@@ -1,6 +1,7 @@
 // Gives a list's lines their landmarks, building new ones where they're needed.
-import ./full_route { is_full }
-import ./item { Item, Items, wording }
+import ./excerpts { is_excerpt }
+import ./full_route { is_full, is_route }
+import ./item { Item, Items, texts_at, wording }
 import ./landmarks { Landmark, Room, room_of, spots_per_room }
 import ./matching { holds }
 import ./material { Line, texts_of }
@@ -69,6 +70,28 @@ pub spec fn reuses_landmarks(before: Items, floor: Size, route: [Landmark], line
   }
 }
 
+// `part` has only landmarks of `whole`, and passes them in the same order.
+spec fn is_shortcut(part: [Landmark], whole: [Landmark]) -> Bool {
+  (every landmark in part { whole.has(landmark) }) and every b in 0..part.size {
+    every a in 0..b {
+      every i, first in whole {
+        every j, second in whole { first != part[a] or second != part[b] or i < j }
+      }
+    }
+  }
+}
+
+// If lines were only added, no item was put away. If they were only removed, the rest are at the
+// same landmarks, in the same order.
+pub spec fn stays_put(before: Items, was: [Landmark], now: [Landmark], lines: [Line]) -> Bool {
+  if lines.size < was.size {
+    not is_excerpt(texts_of(lines), wording(before, was)) or is_shortcut(now, was)
+  } else {
+    not is_excerpt(wording(before, was), texts_of(lines))
+      or every landmark in was { now.has(landmark) }
+  }
+}
+
 // If there was already a way to spell out the lines, as `spare` does, none needs a new landmark.
 pub proof fn builds_nothing(
   before: Items,
@@ -103,13 +126,21 @@ pub fn furnish(
   full: [Landmark],
   lines: [Line],
 ) -> List<Landmark> {
-  proved require is_full(full, items, floor)
+  proved require is_route(route, items, floor) and is_full(full, items, floor)
 
   claim keeps_every_item(old items, items)
   claim spells_out(items, floor, result, lines)
   claim reuses_landmarks(old items, floor, result, lines)
   claim every landmark, _ in items { (old items).has(landmark) or result.has(landmark) }
   claim if texts_of(lines) == wording(old items, full) { result == full }
+  claim stays_put(old items, route, result, lines)
+
+  texts = texts_of(lines)
+  proof pigeonhole(route, landmark => landmark, full)
+  if texts == texts_at(items, full) { return copy full }
+  if lines.size < route.size and excerpts.find(texts, texts_at(items, route)) is some(places) {
+    return places.map(place => route[place])
+  }
 
   found = matching.find_landmarks(items, floor, route, full, lines)
   next = next_found(found)

@@ -2,7 +2,7 @@
 // doesn't cost her a landmark.
 import diff
 import ./excerpts { is_excerpt }
-import ./house { House }
+import ./house { Floor, House }
 import ./item { Item, wording }
 import ./landmarks { Landmark }
 import ./material { Line, texts_of }
@@ -104,35 +104,26 @@ pub spec fn at_most_corrects(before: House, after: House, name: Str, lines: [Lin
   }
 }
 
-pub spec fn has_seen_all(house: House, floor: Size, lines: [Line]) -> Bool {
-  every line in lines {
-    any _, item in house.items { item.floor == floor and item.text == line.text }
-  }
-}
-
-pub proof fn excerpts_are_seen(house: House, floor: Size, lines: [Line]) {
-  require floor < house.floors.size
-
-  spec full = house.floors[floor].full_route
-  claim if is_excerpt(texts_of(lines), wording(house.items, full)) {
-    has_seen_all(house, floor, lines)
-  }
+// She has only added lines, only removed them, or only changed which of them are put away.
+spec fn replaces_nothing(house: House, floor: Floor, lines: [Line]) -> Bool {
+  is_excerpt(wording(house.items, floor.route), texts_of(lines))
+    or is_excerpt(texts_of(lines), wording(house.items, floor.route))
+    or is_excerpt(texts_of(lines), wording(house.items, floor.full_route))
 }
 
 // Mends the typos in the list that has this name, and returns how many there were.
 pub fn apply(edit house: House, name: Str, lines: [Line]) -> Size {
   claim at_most_corrects(old house, house, name, lines)
   claim house.seed == (old house).seed and house.floors == (old house).floors
-
-  // Lines that the floor has had before are never taken for corrections.
-  claim if (old house).find_floor(name) is some(at) and has_seen_all(old house, at, lines) {
+  claim if (old house).find_floor(name) is some(at)
+      and replaces_nothing(old house, (old house).floors[at], lines) {
     identical(house, old house)
   }
 
   floor = house.find_floor(name) else return 0
   fixes = find(house, floor, lines)
   if fixes.is_empty() { return 0 }
-  prove not has_seen_all(house, floor, lines) by { prove fixes.has(fixes[0]) }
+  prove not replaces_nothing(house, house.floors[floor], lines) by { prove fixes.has(fixes[0]) }
   for fix in fixes {
     invariant at_most_corrects(old house, house, name, lines)
     invariant house.seed == (old house).seed and house.floors == (old house).floors

@@ -10,7 +10,7 @@ pub spec fn picks(places: [Size], part: [Text], whole: [Text]) -> Bool {
 }
 
 pub spec fn is_excerpt(part: [Text], whole: [Text]) -> Bool {
-  any places: List<Size> { picks(places, part, whole) }
+  part.size <= whole.size and any places: List<Size> { picks(places, part, whole) }
 }
 
 pub proof fn is_its_own_excerpt(whole: [Text]) {
@@ -26,7 +26,7 @@ pub fn find(part: [Text], whole: [Text]) -> List<Size>? {
 
   var places = List<Size>()
   for at, text in whole {
-    invariant places.size <= part.size and picks(places, part[..places.size], whole[..at])
+    invariant places.size <= min(at, part.size) and picks(places, part[..places.size], whole[..at])
     invariant every other: List<Size> {
       if picks(other, part, whole) and places.size < part.size { at <= other[places.size] }
     }

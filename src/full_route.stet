@@ -3,9 +3,13 @@
 import ./item { Items }
 import ./landmarks { Landmark }
 
+pub spec fn is_route(route: [Landmark], items: Items, floor: Size) -> Bool {
+  route.all_distinct(landmark => landmark)
+    and every landmark in route { items.get(landmark)?.floor == floor }
+}
+
 pub spec fn is_full(full: [Landmark], items: Items, floor: Size) -> Bool {
-  full.all_distinct(landmark => landmark)
-    and (every landmark in full { items.get(landmark)?.floor == floor })
+  is_route(full, items, floor)
     and every landmark, item in items { item.floor != floor or full.has(landmark) }
 }
 
@@ -49,8 +53,7 @@ pub fn weave(full: [Landmark], route: [Landmark]) -> List<Landmark> {
 
 // A house that was saved without its full routes has only the order of its landmarks to go by.
 pub fn guess(items: Items, floor: Size, route: [Landmark]) -> List<Landmark> {
-  proved require route.all_distinct(landmark => landmark)
-  proved require every landmark in route { items.get(landmark)?.floor == floor }
+  proved require is_route(route, items, floor)
 
   claim is_full(result, items, floor)
 

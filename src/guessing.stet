@@ -1,7 +1,6 @@
 // Guesses which item each line of an edited list is. That's only in doubt for the copies of a
 // repeated line, and matching.stet checks every guess before it's used.
 import diff
-import ./excerpts
 import ./item { Items, texts_at }
 import ./landmarks { Landmark }
 
@@ -136,13 +135,5 @@ pub fn guess(items: Items, route: [Landmark], full: [Landmark], texts: [Text]) -
   lines =
     List.filled_by(texts.size, line => Wanted { line, text: texts[line], context: around[line] })
   aligned = align(slots, lines, text => singles.has(text) and wanted[text] == 1)
-
-  // Adding lines leaves the others as they are, unless that puts every line where it belongs.
-  kept = aligned.map(pair => pair.landmark).filter(landmark => on_route.has(landmark))
-  is_harmless = kept == route or (kept.size == route.size and aligned.size == texts.size)
-  if not is_harmless and excerpts.find(was, texts) is not none {
-    stayed + by_verse(slots, lines) + aligned
-  } else {
-    aligned + stayed + by_verse(slots, lines)
-  }
+  aligned + stayed + by_verse(slots, lines)
 }

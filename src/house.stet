@@ -73,6 +73,12 @@ pub spec fn restores_copies(before: House, after: House, at: Size, lines: [Line]
     and (texts_of(lines) != whole or now.route == was.full_route)
 }
 
+pub spec fn leaves_the_rest(before: House, after: House, at: Size, lines: [Line]) -> Bool {
+  was = before.floors.get(at) else return true
+  after.floors.get(at) is some(now)
+    and building.stays_put(before.items, was.route, now.route, lines)
+}
+
 // Makes `lines` the list that has this name, and returns its floor.
 pub fn House.load(edit self, name: Str, lines: [Line], split: Split = :lines) -> Size {
   claim result == ((old self).find_floor(name) else old @floors.size)
@@ -85,6 +91,7 @@ pub fn House.load(edit self, name: Str, lines: [Line], split: Split = :lines) ->
   claim reuses_landmarks(old @items, result, @floors[result].route, lines)
   claim every at, floor in old @floors { at == result or @floors.get(at) == floor }
   claim restores_copies(old self, self, result, lines)
+    and leaves_the_rest(old self, self, result, lines)
 
   at = @find_floor(name) else @floors.size
   if at == @floors.size { @floors.push(Floor { name }) }

@@ -1,3 +1,4 @@
+import random
 import ./material
 
 fn House.texts(self, floor: Size) -> List<Text> {
@@ -162,4 +163,21 @@ test "after any edits, adding lines puts none away, and removing lines moves non
   left = house.sing(shorter)
   expect added.filter(landmark => left.has(landmark)) == left
   expect house.sing(shorter) == left
+}
+
+// A diff of this many changes isn't always the shortest, so it can't be left to decide.
+test "a long edit of a list of repeats moves nothing either" {
+  var rng = random.new(each(0..3)), longer = "", shorter = ""
+  for at in 0..3000 {
+    letter = if at == 1500 { "X" } else { ["R", "S", "T"][rng.below(3)] }
+    longer.add(letter)
+    if rng.below(2) == 0 { shorter.add(letter) }
+  }
+
+  var growing = House.new(0), shrinking = House.new(0)
+  before = growing.sing(shorter)
+  expect growing.sing(longer).filter(landmark => before.has(landmark)) == before
+  whole = shrinking.sing(longer)
+  left = shrinking.sing(shorter)
+  expect whole.filter(landmark => left.has(landmark)) == left
 }

@@ -1,6 +1,7 @@
 // Works out which lines of an edited list are already in the house.
-import ./full_route { is_full }
-import ./guessing
+import ./excerpts { is_excerpt }
+import ./full_route { is_route }
+import ./guessing { Guess }
 import ./item { Items, texts_at, wording }
 import ./landmarks { Landmark }
 import ./material { Line, texts_of }
@@ -16,6 +17,10 @@ type Pairing { landmarks: List<Landmark?>, lines: Map<Landmark, Size> }
   }
   claim every landmark, line in @lines { line < @landmarks.size and @landmarks[line] == landmark }
 
+fn Pairing.new(line_count: Size) -> Pairing {
+  Pairing { landmarks: List.filled(line_count, none), lines: Map() }
+}
+
 // Does nothing if either is spoken for.
 fn Pairing.offer(edit self, line: Size, landmark: Landmark) {
   require line < @landmarks.size
@@ -24,6 +29,78 @@ fn Pairing.offer(edit self, line: Size, landmark: Landmark) {
     @landmarks[line] = landmark
     @lines[landmark] = line
   }
+}
+
+spec fn Pairing.fits(self, items: Items, floor: Size, lines: [Line]) -> Bool {
+  @landmarks.size == lines.size and every at, found in @landmarks {
+    if found is some(landmark) { holds(items, landmark, floor, lines[at].text) }
+  }
+}
+
+// Takes each guess that fits, unless an earlier one is in its way.
+fn Pairing.follow(edit self, guesses: [Guess], items: Items, floor: Size, lines: [Line]) {
+  proved require @fits(items, floor, lines)
+
+  claim @fits(items, floor, lines)
+  claim every landmark, _ in old @lines { @lines.has(landmark) }
+
+  for guess in guesses {
+    if holds(items, guess.landmark, floor, lines[guess.line].text) {
+      @offer(guess.line, guess.landmark)
+    }
+  }
+}
+
+// It has all that's on `route`, in the same order, or else in the order of `full`. Two copies that
+// are the wrong way round can change places, but only so that every line is where it belongs.
+fn Pairing.keeps(self, route: [Landmark], full: [Landmark]) -> Bool {
+  claim if result {
+    every landmark in route { @lines.has(landmark) }
+  }
+
+  route.all(landmark => @lines.has(landmark))
+    and (@follows_order_of(route) or @follows_order_of(full))
+}
+
+fn Pairing.follows_order_of(self, landmarks: [Landmark]) -> Bool {
+  landmarks.filter_map(landmark => @lines.get(landmark)).is_sorted()
+}
+
+// The guesses decide, unless she has only added lines and they'd disturb the others.
+fn first_pairing(
+  items: Items,
+  floor: Size,
+  route: [Landmark],
+  full: [Landmark],
+  lines: [Line],
+) -> Pairing {
+  proved require is_route(route, items, floor)
+
+  claim result.fits(items, floor, lines)
+  claim if is_excerpt(wording(items, route), texts_of(lines)) {
+    every landmark in route { result.lines.has(landmark) }
+  }
+
+  texts = texts_of(lines)
+  guesses = guessing.guess(items, route, full, texts)
+  var guessed = Pairing.new(lines.size)
+  guessed.follow(guesses, items, floor, lines)
+  if guessed.keeps(route, full) { return guessed }
+  places = excerpts.find(texts_at(items, route), texts) else return guessed
+
+  var pairing = Pairing.new(lines.size)
+  for at, landmark in route {
+    invariant pairing.fits(items, floor, lines)
+    invariant every done in 0..at { pairing.lines.has(route[done]) }
+    invariant every landmark, line in pairing.lines {
+      any done in 0..at { route[done] == landmark and places[done] == line }
+    }
+
+    pairing.offer(places[at], landmark)
+  }
+
+  pairing.follow(guesses, items, floor, lines)
+  pairing
 }
 
 // The landmarks of a floor's items, by their text. Those on `route` are listed first as well, so
@@ -51,7 +128,7 @@ pub fn find_landmarks(
   full: [Landmark],
   lines: [Line],
 ) -> List<Landmark?> {
-  proved require is_full(full, items, floor)
+  proved require is_route(route, items, floor)
 
   claim result.size == lines.size
   claim every at, found in result {
@@ -71,23 +148,19 @@ pub fn find_landmarks(
     }
   }
 
-  claim if texts_of(lines) == wording(items, full) {
-    every at, landmark in full { result[at] == landmark }
+  claim if is_excerpt(wording(items, route), texts_of(lines)) {
+    every landmark in route { result.has(landmark) }
   }
 
-  texts = texts_of(lines)
-  if texts == texts_at(items, full) { return full.map(landmark => some(landmark)) }
-
-  var pairing = Pairing { landmarks: List.filled(lines.size, none), lines: Map() }
-  for guess in guessing.guess(items, route, full, texts) {
-    if holds(items, guess.landmark, floor, lines[guess.line].text) {
-      pairing.offer(guess.line, guess.landmark)
-    }
-  }
+  var pairing = first_pairing(items, floor, route, full, lines)
 
   // A line that's left takes any free item with its text.
   index = index_by_text(items, floor, route)
   for at, line in lines {
+    invariant if is_excerpt(wording(items, route), texts_of(lines)) {
+      every landmark in route { pairing.lines.has(landmark) }
+    }
+
     invariant every done in 0..at {
       every landmark, item in items {
         if pairing.landmarks[done] is none

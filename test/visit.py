@@ -101,3 +101,21 @@ for lines, notice in [
     visit.press(" \x1b", "1 placed")
     visit.quit()
     print(f"{notice}: {time.monotonic() - started:.1f} s")
+
+# Bringing lines back searches for each repeated line's own landmark, which has to stay quick.
+for name, verse_count, choruses in [("ballad.txt", 25_000, 1), ("chant.txt", 100, 499)]:
+    started = time.monotonic()
+    routes = []
+    for step in [1, 4, 2, 1]:
+        verses = range(0, verse_count, step)
+        write_list(name, [line for at in verses for line in [f"Verse {at}"] + ["Hey"] * choruses])
+        visit = Visit("--house", "songs", name)
+        visit.press("", " added")
+        visit.quit()
+        with open("songs/house.json") as file:
+            routes.append(json.load(file)["floors"][-1]["route"])
+
+    whole, _, half, whole_again = routes
+    assert half == [landmark for at, landmark in enumerate(whole) if at // (choruses + 1) % 2 == 0]
+    assert whole_again == whole
+    print(f"{name}: {time.monotonic() - started:.1f} s")
