@@ -1,16 +1,18 @@
 // The state of a visit, and what she can do during one. There are no ports here, so the caller
 // says what day it is.
+part promises
+
 import ./building { reuses_landmarks, spells_out }
 import ./corrections { at_most_corrects }
 import ./excerpts { is_excerpt }
-import ./house { House, keeps_places, leaves_the_rest, restores_copies }
-import ./item { wording }
+import ./house { House, changes_only, keeps_places, leaves_the_rest, restores_copies }
+import ./item { Item, wording }
 import ./landmarks { room_of }
 import ./material { Line, Split, texts_of }
 import ./rooms
-import ./schedule { Answer, Day }
-import ./tour { Tour }
-import ./walk
+import ./schedule { Answer, Day, Schedule }
+import ./tour { Phase, Tour }
+import ./walk { Stop }
 
 pub type App {
   pub readonly house: House,
@@ -23,6 +25,7 @@ pub type App {
   pub is_saved: Bool = true,
 }
   claim every method { keeps_places(old @house, @house) }
+  claim @tour?.phase != :over
 
 pub fn App.new(take house: House) -> App { App { house } }
 
@@ -65,46 +68,6 @@ pub fn App.load(edit self, name: Str, contents: Str, asked: Split? = none) {
   @chosen = @house.open_floors().find(floor) else panic("a floor is open once it's loaded")
 }
 
-// However a new list is cut down, and however often, every line has its first landmark when the
-// whole list is loaded again. That includes each copy of a repeated line.
-pub fn whole_list_comes_back(
-  edit app: App,
-  name: Str,
-  whole: Str,
-  cuts: [Text],
-  split: Split,
-) -> Bool {
-  proved require app.house.find_floor(name) is none
-  proved require every cut in cuts {
-    is_excerpt(texts_of(material.cut(cut, split)), texts_of(material.cut(whole, split)))
-  }
-
-  proved require not material.cut(whole, split).is_empty()
-
-  claim result
-
-  lines = material.cut(whole, split)
-  at = app.house.floors.size
-  app.load(name, whole, split)
-  first = copy app.house.floors[at].route
-  for cut in cuts {
-    invariant app.house.find_floor(name) == at
-    invariant app.house.floors[at].full_route == first
-    invariant spells_out(app.house.items, at, first, lines)
-
-    prove wording(app.house.items, first) == texts_of(lines)
-    prove is_excerpt(texts_of(material.cut(cut, split)), wording(app.house.items, first))
-    spec before = app.house
-    app.load(name, cut, split)
-    prove restores_copies(before, app.house, at, material.cut(cut, split))
-  }
-
-  prove wording(app.house.items, first) == texts_of(lines)
-  proof excerpts.is_its_own_excerpt(texts_of(lines))
-  app.load(name, whole, split)
-  app.house.floors[at].route == first
-}
-
 // Returns none if the house is empty.
 pub fn App.chosen_floor(self) -> Size? { @house.open_floors().get(@chosen) }
 
@@ -124,17 +87,42 @@ pub fn App.remove_list(edit self, floor: Size) {
   @choose_below()
 }
 
+// She's at the first of these stops, if there are any.
+spec fn App.has_set_out(self, stops: [Stop]) -> Bool {
+  tour = @tour else return stops.is_empty()
+  tour.stops == stops and tour.has_arrived(0, @house)
+}
+
+// She's at the stop after the one in `before`, or outside if that was the last.
+spec fn App.has_left(self, before: Tour) -> Bool {
+  tour = @tour else return before.at + 1 == before.stops.size
+  tour.stops == before.stops and tour.has_arrived(before.at + 1, @house)
+}
+
+spec fn App.is_still_at(self, before: Tour, phase: Phase) -> Bool {
+  @tour is some(tour)
+    and tour.stops == before.stops
+    and tour.at == before.at
+    and tour.phase == phase
+}
+
 pub fn App.start_practice(edit self, floor: Size) {
+  claim identical(@house, old @house) and @has_set_out(walk.whole_floor(@house, floor))
+
   @tour = Tour.start(walk.whole_floor(@house, floor), @house)
   @notice.clear()
 }
 
 pub fn App.start_todays_walk(edit self, today: Day) {
+  claim identical(@house, old @house) and @has_set_out(walk.todays_walk(@house, today))
+
   @tour = Tour.start(walk.todays_walk(@house, today), @house)
   @notice.clear()
 }
 
 pub fn App.leave_walk(edit self) {
+  claim identical(@house, old @house) and @tour is none
+
   if @tour.take() is some(tour) { @notice = tour.summary() }
 }
 
@@ -143,15 +131,47 @@ fn App.take_step(edit self, step: fn(edit Tour, edit House)) {
   @notice.clear()
   @door_swing = 0
   step(edit tour, edit @house)
-  if tour.phase is :over { @leave_walk() }
+  if tour.phase is :over {
+    @notice = tour.summary()
+    @tour = none
+  }
 }
 
-pub fn App.go_on(edit self) { @take_step((edit tour, edit house) => tour.go_on(house)) }
-pub fn App.go_back(edit self) { @take_step((edit tour, edit house) => tour.go_back(house)) }
-pub fn App.take_hint(edit self) { @take_step((edit tour, edit house) => tour.take_hint(house)) }
-pub fn App.reveal(edit self) { @take_step((edit tour, edit _) => tour.reveal()) }
+pub fn App.go_on(edit self) {
+  claim identical(@house, old @house) and old @tour is some(before) and @has_left(before)
+
+  @take_step((edit tour, edit house) => tour.go_on(house))
+}
+
+pub fn App.go_back(edit self) {
+  claim identical(@house, old @house)
+  claim old @tour is some(before)
+    and @tour is some(tour)
+    and tour.stops == before.stops
+    and tour.at == max(before.at - 1, 0)
+
+  @take_step((edit tour, edit house) => tour.go_back(house))
+}
+
+pub fn App.take_hint(edit self) {
+  claim identical(@house, old @house)
+  claim old @tour is some(before) and @is_still_at(before, before.phase)
+
+  @take_step((edit tour, edit house) => tour.take_hint(house))
+}
+
+pub fn App.reveal(edit self) {
+  claim identical(@house, old @house)
+  claim old @tour is some(before) and @is_still_at(before, :checking)
+
+  @take_step((edit tour, edit _) => tour.reveal())
+}
 
 pub fn App.place(edit self, today: Day) {
+  claim old @tour is some(before)
+    and before.rescheduled(old @house, @house, Schedule.new(today))
+    and @has_left(before)
+
   @take_step((edit tour, edit house) => tour.place(edit house, today))
   @is_saved = false
 }
@@ -160,6 +180,19 @@ pub fn App.start_reminder(edit self) { @draft = @tour.map(tour => copy tour.item
 
 // Writing a new item's reminder also places it.
 pub fn App.finish_reminder(edit self, today: Day) {
+  claim old @tour is some(before)
+    and old @draft is some(draft)
+    and before.place_in(old @house) is some(landmark)
+    and before.item_in(old @house) is some(item)
+    and changes_only(landmark, old @house, @house)
+    and if before.phase is :studying {
+      @house.items.get(landmark)
+          == Item { ..item, reminder: draft.trim(), schedule: Schedule.new(today) }
+        and @has_left(before)
+    } else {
+      @house.items.get(landmark) == Item { ..item, reminder: draft.trim() } and @tour == before
+    }
+
   (some(tour), some(draft)) = (@tour, @draft.take()) else panic("she isn't writing a reminder")
   @house.set_reminder(tour.landmark(@house), draft.trim())
   @is_saved = false
@@ -168,7 +201,13 @@ pub fn App.finish_reminder(edit self, today: Day) {
 
 fn App.room(self) -> landmarks.Room? { @tour.map(tour => room_of(tour.landmark(@house))) }
 
+// The answer is recorded for the item that she has revealed, and for no other.
 pub fn App.answer(edit self, answer: Answer, today: Day) {
+  claim old @tour is some(was)
+    and was.phase is :checking
+    and was.recorded(old @house, @house, answer, today)
+    and (@has_left(was) or @is_still_at(was, :at_door))
+
   before = @tour else panic("she isn't on a walk")
   (floor, room) = (before.stop().floor, room_of(before.landmark(@house)))
   @take_step((edit tour, edit house) => tour.answer(edit house, answer, today))

@@ -1,10 +1,10 @@
 // A walk that's under way.
 import ./hints { Hint }
-import ./house { House }
+import ./house { House, changes_only }
 import ./item { Item }
 import ./landmarks { Landmark, room_of }
 import ./rooms
-import ./schedule { Answer, Day }
+import ./schedule { Answer, Day, Schedule }
 import ./walk { Stop }
 
 pub type Phase =
@@ -23,9 +23,52 @@ pub type Tour {
   pub readonly remembered: Size = 0,
   pub readonly missed: Size = 0,
 } where at < stops.size
+  // Whatever she does, no stop is passed over, and the walk ends only at the last.
+  claim every method except [arrive] {
+    @stops == old @stops
+      and @at <= old @at + 1
+      and (@phase is not :over or (old self).phase is :over or old @at + 1 == @stops.size)
+  }
+
+// The landmark of the line that she has stopped at. This and the next are written out, so that a
+// slip in `landmark` or `item` can't hide behind them.
+pub spec fn Tour.place_in(self, house: House) -> Landmark? {
+  stop = @stops[@at]
+  floor = try house.floors.get(stop.floor)
+  floor.route.get(stop.line)
+}
+
+pub spec fn Tour.item_in(self, house: House) -> Item? { house.items.get(try @place_in(house)) }
+
+// She has just come to stop `at`. Its item is shown if it's new, and is otherwise hidden.
+pub spec fn Tour.has_arrived(self, at: Int, house: House) -> Bool {
+  @at == at
+    and @hint is :nothing
+    and @item_in(house) is some(item)
+    and @phase == if item.schedule is none { :studying } else { :recalling }
+}
+
+pub spec fn Tour.has_left(self, before: Tour, house: House) -> Bool {
+  if before.at + 1 < @stops.size { @has_arrived(before.at + 1, house) } else { @phase is :over }
+}
+
+// The item at this stop now has this schedule, and nothing else in the house has changed.
+pub spec fn Tour.rescheduled(self, before: House, after: House, schedule: Schedule) -> Bool {
+  @place_in(before) is some(landmark)
+    and before.items.get(landmark) is some(item)
+    and changes_only(landmark, before, after)
+    and after.items.get(landmark) == Item { ..item, schedule }
+}
+
+pub spec fn Tour.recorded(self, before: House, after: House, answer: Answer, today: Day) -> Bool {
+  @item_in(before)?.schedule is some(was) and @rescheduled(before, after, was.after(answer, today))
+}
 
 // Returns none if there's nowhere to go.
 pub fn Tour.start(take stops: List<Stop>, house: House) -> Tour? {
+  claim (result is none) == (old stops).is_empty()
+  claim if result is some(tour) { tour.stops == old stops and tour.has_arrived(0, house) }
+
   if stops.is_empty() { return none }
   var tour = Tour { stops }
   tour.arrive(0, house)
@@ -44,15 +87,22 @@ fn Tour.arrive(edit self, at: Size, house: House) {
 
 // Whatever she passes without an answer stays due.
 pub fn Tour.go_on(edit self, house: House) {
+  claim @has_left(old self, house)
+
   if @at + 1 < @stops.size { @arrive(@at + 1, house) } else { @phase = :over }
 }
 
 pub fn Tour.go_back(edit self, house: House) {
+  claim if old @at > 0 { @has_arrived(old @at - 1, house) } else { self == old self }
+
   if @at > 0 { @arrive(@at - 1, house) }
 }
 
 pub fn Tour.place(edit self, edit house: House, today: Day) {
   require @phase is :studying
+
+  claim (old self).rescheduled(old house, house, Schedule.new(today))
+  claim @has_left(old self, house)
 
   house.place(@landmark(house), today)
   @placed += 1
@@ -73,6 +123,9 @@ pub fn Tour.condition(self, house: House, today: Day) -> rooms.Condition {
 
 pub fn Tour.answer(edit self, edit house: House, answer: Answer, today: Day) {
   require @phase is :checking
+
+  claim (old self).recorded(old house, house, answer, today)
+  claim @has_left(old self, house) or (@at == old @at and @phase is :at_door)
 
   was_open = @condition(house, today).is_open
   house.record(@landmark(house), answer, today)

@@ -41,5 +41,8 @@ pub fn todays_walk(house: House, today: Day) -> List<Stop> {
 
 // A walk past every line of one list, for practice.
 pub fn whole_floor(house: House, floor: Size) -> List<Stop> {
+  claim house.floors.get(floor)?.route.size == result.size
+  claim every line, stop in result { stop.floor == floor and stop.line == line }
+
   List.filled_by(house.floors[floor].route.size, line => Stop { floor, line })
 }
