@@ -26,6 +26,14 @@ pub type App {
 }
   claim every method { keeps_places(old @house, @house) }
   claim @tour?.phase != :over
+  // An item is on show only while it's new, or from when she reveals it until she moves on.
+  claim if @tour is some(tour) and tour.phase is :studying {
+    tour.item_in(@house) is some(item) and item.schedule is none
+  }
+  claim every method except [reveal, take_step] {
+    @tour?.phase != :checking
+      or @tour?.stop() == (old @tour)?.stop() and (old @tour)?.phase == :checking
+  }
 
 pub fn App.new(take house: House) -> App { App { house } }
 
@@ -51,6 +59,7 @@ pub fn App.load(edit self, name: Str, contents: Str, asked: Split? = none) {
   claim @house.find_floor(name) is some(at)
     and is_loaded(old @house, @house, at, material.cut(contents, @house.floors[at].split))
 
+  @tour = none  // Its stops would be lines of the old list.
   existing = @house.find_floor(name).map(at => copy @house.floors[at])
   split = asked else existing?.split else :lines
   lines = material.cut(contents, split)

@@ -2,9 +2,7 @@
 import extra/term_ui as ui
 import extra/tui { Style }
 import ./app { App }
-import ./hints
 import ./house { House }
-import ./item { Item }
 import ./landmarks { look_of, room_name, room_of }
 import ./scene
 import ./schedule { Day }
@@ -25,35 +23,27 @@ fn show_heading(house: House, tour: Tour) {
   })
 }
 
-fn show_item(house: House, tour: Tour) {
-  label = house.floors[tour.stop().floor].labels[tour.stop().line]
-  ui.text("{label} {tour.item(house).text}".trim(), Style { bold: true })
-  show_reminder(tour.item(house))
+table prompt(phase: tour.Phase) -> Str {
+  :studying         => "Something new. Picture it here, as vividly as you can:"
+  :recalling        => "What belongs here? Say it to yourself before you look."
+  :checking         => "Did you have it?"
+  :at_door or :over => "You know all that's in this room, and the door swings open."
 }
 
-fn show_reminder(item: Item) {
-  if not item.reminder.is_empty() {
-    ui.text("Your reminder: {item.reminder}", Style { color: :cyan, italic: true })
-  }
-}
-
+// Take the item's words only from its card, which is proved to hide them until they're revealed.
 fn show_card(house: House, tour: Tour) {
-  match tour.phase {
-    :studying => {
-      ui.text("Something new. Picture it here, as vividly as you can:", quiet)
-      show_item(house, tour)
-    }
-    :recalling => {
-      ui.text("What belongs here? Say it to yourself before you look.")
-      if tour.hint is not :nothing { show_reminder(tour.item(house)) }
-      if tour.hint is :outline { ui.text(hints.outline(tour.item(house).text)) }
-    }
-    :checking => {
-      ui.text("Did you have it?", quiet)
-      show_item(house, tour)
-    }
-    :at_door | :over => ui.text("You know all that's in this room, and the door swings open.")
+  card = tour.card(house)
+  ui.text(prompt(tour.phase), if card.text is none { Style {} } else { quiet })
+  if card.text is some(text) {
+    label = house.floors[tour.stop().floor].labels[tour.stop().line]
+    ui.text("{label} {text}".trim(), Style { bold: true })
   }
+
+  if not card.reminder.is_empty() {
+    ui.text("Your reminder: {card.reminder}", Style { color: :cyan, italic: true })
+  }
+
+  if card.outline is some(outline) { ui.text(outline) }
 }
 
 fn card_title(house: House, tour: Tour) -> Text {

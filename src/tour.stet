@@ -111,6 +111,27 @@ pub fn Tour.place(edit self, edit house: House, today: Day) {
 
 pub fn Tour.take_hint(edit self, house: House) { @hint = @hint.next(@item(house)) }
 
+// What the screen may show of an item.
+pub data Card { text: Text? = none, reminder: Text = "", outline: Text? = none }
+
+pub fn Tour.card(self, house: House) -> Card {
+  claim @item_in(house) is some(item) and match @phase {
+    :studying | :checking => result == Card { text: item.text, reminder: item.reminder }
+    :recalling if @hint is not :nothing => result.text is none
+      and result.reminder == item.reminder
+      and (result.outline is none) == (@hint is :reminder)
+    else => result == Card {}
+  }
+
+  Item { text, reminder, .. } = @item(house)
+  match (@phase, @hint) {
+    (:studying | :checking, _) => Card { text, reminder }
+    (:recalling, :reminder) => Card { reminder }
+    (:recalling, :outline) => Card { reminder, outline: hints.outline(text) }
+    (:recalling, :nothing) | (:at_door | :over, _) => Card {}
+  }
+}
+
 pub fn Tour.reveal(edit self) {
   require @phase is :recalling
 

@@ -1,5 +1,8 @@
 // A Session runs the view with no terminal.
 import ./house { House }
+import ./item { Item }
+import ./landmarks { look_of }
+import ./schedule { Answer, Schedule }
 import ./walk
 
 const planets = "1. Mercury\n2. Venus\n3. Earth\n4. Mars\n5. Jupiter"
@@ -227,5 +230,95 @@ test "however alike the lines are, one that stays in the list keeps its item" (
     current = Map.of(route, landmark => (app.house.items[landmark].text, landmark))
     for text, landmark in current { expect (previous.get(text) else landmark) == landmark }
     previous = current
+  }
+}
+
+// What she should have done to an item, kept from the keys and the screen alone.
+data Noted { schedule: Schedule? = none, reminder: Text = "" }
+
+type Move = remember | miss | hint | write | skip | back | leave | next_day
+type Moves = List<Move> where it.size <= 30
+
+// The lines of both lists, in order. Each is found on the screen by its label, since two have the
+// same text.
+const facts: [Str] = ["1. Mercury", "2. Venus", "3. Mercury", "4. Mars", "5. Earth", "6. red"]
+
+fn waiting(noted: [Noted], today: Day) -> List<Size> {
+  List
+    .filled_by(noted.size, at => Size(at))
+    .filter(at => (noted[at].schedule?.due else today) <= today)
+}
+
+test "the screen shows each stop in turn, and her keys change just the item that's shown" (
+  moves: Moves,
+) {
+  var visitor = visitor_with(facts[..5].join("\n"))
+  visitor.app.load("colors", facts[5])
+  homes = visitor.app.house.floors.flat_map(floor => copy floor.route)
+  var noted = List.filled(facts.size, Noted {}), stops = List<Size>(), at = 0
+
+  // The second time round, she starts with what the first has left.
+  for move in moves + moves {
+    if at == stops.size {
+      (stops, at) = (waiting(noted, visitor.today), 0)
+      if stops.is_empty() {
+        visitor.today += 1
+        continue
+      }
+
+      _ = visitor.press("\r")
+    }
+
+    edit item = noted[stops[at]]
+    screen = visitor.press("")
+    expect screen.contains("stop {at + 1} of {stops.size}")
+    expect screen.contains(look_of(7, homes[stops[at]]).name())
+    expect facts.filter(fact => screen.contains(fact))
+      == facts[stops[at]..].first_items(Int(item.schedule is none))
+
+    match move {
+      :remember | :miss | :write => {
+        if item.schedule is not none {
+          revealed = visitor.press(" ")
+          expect facts.filter(fact => revealed.contains(fact)) == [facts[stops[at]]]
+        }
+
+        if move is :write { item.reminder.add("z") }
+        writing = if move is :write { "\rz\r" } else { "" }
+        if item.schedule is some(before) {
+          answer: Answer = if move is :miss { :missed } else { :remembered }
+          item.schedule = before.after(answer, visitor.today)
+          if visitor.press("{writing}{if move is :miss { "n" } else { "y" }}")
+              .contains("swings open") {
+            _ = visitor.press(" ")
+          }
+        } else {
+          item.schedule = Schedule { due: visitor.today }
+          _ = visitor.press(if move is :write { writing } else { " " })
+        }
+
+        at += 1
+      }
+      :hint => _ = visitor.press("h")
+      :skip => {
+        _ = visitor.press(right)
+        at += 1
+      }
+      :back => {
+        _ = visitor.press(left)
+        at = max(at - 1, 0)
+      }
+      :leave => {
+        _ = visitor.press(escape)
+        at = stops.size
+      }
+      :next_day => visitor.today += 1
+    }
+
+    expect (visitor.app.tour is none) == (at == stops.size)
+    expect noted == homes.map(landmark => {
+      Item { schedule, reminder, .. } = visitor.app.house.items[landmark]
+      Noted { schedule, reminder }
+    })
   }
 }
