@@ -22,9 +22,13 @@ pub type App {
   pub readonly chosen: Size = 0,    // a position among the open floors
   pub is_confirming_removal: Bool = false,
   pub door_swing: Size = 0,  // how far the door that she has just opened has moved
-  pub is_saved: Bool = true,
+  pub readonly is_saved: Bool = true,
 }
   claim every method { keeps_places(old @house, @house) }
+  // No change to the house escapes being saved.
+  claim every method except [mark_saved, take_step] {
+    not @is_saved or (old @is_saved and identical(@house, old @house))
+  }
   claim @tour?.phase != :over
   // An item is on show only while it's new, or from when she reveals it until she moves on.
   claim if @tour is some(tour) and tour.phase is :studying {
@@ -36,6 +40,8 @@ pub type App {
   }
 
 pub fn App.new(take house: House) -> App { App { house } }
+
+pub fn App.mark_saved(edit self) { @is_saved = true }
 
 // Floor `at` is open and has just these lines, and nothing has moved to make way for them.
 spec fn is_loaded(before: House, after: House, at: Size, lines: [Line]) -> Bool {
@@ -66,6 +72,7 @@ pub fn App.load(edit self, name: Str, contents: Str, asked: Split? = none) {
   before = Set.of(existing?.route else [])
   corrected = corrections.apply(edit @house, name, lines)
   floor = @house.load(name, lines, split)
+  @is_saved = false
   kept = @house.floors[floor].route.count(landmark => before.has(landmark))
   @notice.add("{name}: {lines.size - kept} added")
   if before.size > 0 {

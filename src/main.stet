@@ -61,6 +61,13 @@ fn read_lists(files: [cli.File]) -> Map<Text, Text> {
   lists
 }
 
+fn save(folder: Path, edit app: App) {
+  claim before App.mark_saved(_) { storage.save returned _ }
+
+  storage.save(folder, app.house)
+  app.mark_saved()
+}
+
 // `problem` says why the last save failed, if it did.
 type State { app: App, problem: Text = "" }
 
@@ -75,12 +82,11 @@ fn autosave(folder: Path, edit state: State) {
   }
 
   if is_time {
-    storage.save(folder, state.app.house) catch e {
+    save(folder, edit state.app) catch e {
       state.problem = "Not saved: {e.reason}. Trying again."
       return
     }
 
-    state.app.is_saved = true
     state.problem.clear()
   }
 }
@@ -116,12 +122,12 @@ fn run(options: Options) -> ui.Ending {
 
   var app = App.new(storage.read(folder) else House.new(Seed(Random.below(1 << 16))))
   for name, contents in lists { app.load(name, contents, options.split) }
-  if not lists.is_empty() { storage.save(folder, app.house) }
+  if not app.is_saved { save(folder, edit app) }
 
   var state = State { app }
   ending = run_on_screen(edit state, folder, local)
   if not state.app.is_saved {
-    storage.save(folder, state.app.house) catch e {
+    save(folder, edit state.app) catch e {
       fail Failure { message: "your latest work wasn't saved: {e}" }
     }
   }

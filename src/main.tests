@@ -161,6 +161,47 @@ test "a save that fails is reported and tried again" with scenarios {
   })
 }
 
+// The disk is full until just before the end, so that only the last save can have kept her work.
+test "her latest work is saved however she stops the program" with scenarios {
+  ending = each("q", "\x03", "term", "hup", "int")
+  on_machine(() => {
+    program = open("lists/planets.txt", "2 new")
+    scenarios.set_disk_fault(:full)
+    press(program, "\r\rwings\r", "Not saved")
+    scenarios.set_disk_fault(:ok)
+    match ending {
+      "term" => program.signal(:term)
+      "hup" => program.signal(:hup)
+      "int" => program.signal(:int)
+      else => program.type_text(ending)
+    }
+
+    expect program.wait_for_exit(1s) is not none
+    scenarios.power_loss()
+    expect saved_house().items[1].reminder == "wings" and not saved_house().items[1].is_new()
+  })
+}
+
+test "each refrain has its own reminder after the song is cut down on other visits" with scenarios {
+  on_machine(() => {
+    write_file("song.txt", "A\nR\nB\nR\nC\nR")
+    program = open("song.txt", "6 new")
+    press(program, "\r \rfirst\r \rsecond\r \rthird\r", "6 placed")
+    quit(program)
+    whole = saved_house()
+
+    for (song, route) in [("A\nR", "[1, 3]"), ("A\nR\nC\nR", "[1, 3, 9, 11]")] {
+      write_file("song.txt", song)
+      quit(open("song.txt", "0 new"))
+      expect "{saved_house().floors[0].route}" == route
+    }
+
+    write_file("song.txt", "A\nR\nB\nR\nC\nR")
+    quit(open("song.txt", "0 new"))
+    expect saved_house().floors == whole.floors and saved_house().items == whole.items
+  })
+}
+
 test "a speech that was split by sentences stays that way" with scenarios {
   on_machine(() => {
     write_file("toast.txt", "Welcome. Raise your glasses.")
