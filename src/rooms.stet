@@ -7,8 +7,14 @@ import ./schedule { Day }
 // 0 is clean, 1 is a film, 2 is thick, and 3 has cobwebs.
 pub type Dust = Int where 0 <= it <= 3
 
+spec fn is_forgotten(item: Item, today: Day) -> Bool {
+  item.schedule is some(schedule)
+    and (schedule.due < today or (schedule.due == today and schedule.was_missed))
+}
+
 pub fn dust_on(item: Item, today: Day) -> Dust {
   claim if result > 0 { item.is_due(today) }
+  claim if is_forgotten(item, today) { result > 0 }
 
   schedule = item.schedule else return 0
   if not schedule.is_due(today) { return 0 }
@@ -37,10 +43,22 @@ pub fn survey(house: House, floor: Size, today: Day) -> Map<Room, Condition> {
     }
   }
 
+  // A room is dusty if she has forgotten anything in it, and never while its door is open.
+  claim every landmark in house.floors[floor].route {
+    not is_forgotten(house.items[landmark], today) or result[room_of(landmark)].dust > 0
+  }
+
+  claim every _, condition in result { not condition.is_open or condition.dust == 0 }
+
   var rooms = Map<Room, Condition>()
   route = house.floors[floor].route
   for at, landmark in route {
     invariant every done in 0..at { rooms.has(room_of(route[done])) }
+    invariant every done in 0..at {
+      not is_forgotten(house.items[route[done]], today) or rooms[room_of(route[done])].dust > 0
+    }
+
+    invariant every _, condition in rooms { not condition.is_open or condition.dust == 0 }
     invariant every room, condition in rooms {
       condition.is_open == every done in 0..at {
         room_of(route[done]) != room or not house.items[route[done]].is_due(today)
