@@ -1,7 +1,8 @@
 // A Session runs the view with no terminal.
+import json
 import ./house { House }
 import ./item { Item }
-import ./landmarks { look_of }
+import ./landmarks { Landmark, look_of }
 import ./schedule { Answer, Schedule }
 import ./walk
 
@@ -320,5 +321,30 @@ test "the screen shows each stop in turn, and her keys change just the item that
       Item { schedule, reminder, .. } = visitor.app.house.items[landmark]
       Noted { schedule, reminder }
     })
+  }
+}
+
+fn App.load_monarchs(edit self, name: Str, monarchs: [Monarch]) -> List<Landmark> {
+  @load(name, monarchs.map(monarch => monarch.text).join("\n"))
+  floor = @house.find_floor(name) else panic("it was just loaded")
+  @house.floors[floor].route
+}
+
+test "with repeats and near misses, a corrected item is walked, and the house reads back" (
+  versions: List<(Bool, List<Monarch>)>,
+) {
+  var app = App.new(House.new(7))
+  for (is_upstairs, monarchs) in versions {
+    before = app.house.items
+    route = app.load_monarchs(if is_upstairs { "up" } else { "down" }, monarchs)
+    for landmark, item in before {
+      expect app.house.items[landmark] == item or route.has(landmark)
+    }
+
+    // Loading the same file again changes nothing.
+    loaded = app.house
+    _ = app.load_monarchs(if is_upstairs { "up" } else { "down" }, monarchs)
+    expect app.house == loaded
+    expect json.decode_saved<House>(json.encode(loaded)) == loaded
   }
 }
