@@ -5,7 +5,7 @@ part promises
 import ./building { reuses_landmarks, spells_out }
 import ./corrections { at_most_corrects }
 import ./excerpts { is_excerpt }
-import ./house { House, changes_only, keeps_places, leaves_the_rest, restores_copies }
+import ./house { Floor, House, changes_only, keeps_places, leaves_the_rest, restores_copies }
 import ./item { Item, wording }
 import ./landmarks { room_of }
 import ./material { Line, Split, texts_of }
@@ -25,6 +25,10 @@ pub type App {
   pub readonly is_saved: Bool = true,
 }
   claim every method { keeps_places(old @house, @house) }
+  // Only these methods change an item, and each of them claims how. `take_step` is their helper.
+  claim every method except [load, place, answer, finish_reminder, take_step] {
+    identical(@house.items, old @house.items)
+  }
   // No change to the house escapes being saved.
   claim every method except [mark_saved, take_step] {
     not @is_saved or (old @is_saved and identical(@house, old @house))
@@ -96,6 +100,10 @@ pub fn App.choose_below(edit self) {
 }
 
 pub fn App.remove_list(edit self, floor: Size) {
+  claim every at, was in (old @house).floors {
+    @house.floors.get(at) == Floor { ..was, is_closed: was.is_closed or at == floor }
+  }
+
   @house.close(floor)
   @notice = "{@house.floors[floor].name} is put away. Load its file to bring it back."
   @is_confirming_removal = false

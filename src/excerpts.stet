@@ -26,6 +26,7 @@ pub fn find(part: [Text], whole: [Text]) -> List<Size>? {
 
   var places = List<Size>()
   for at, text in whole {
+    // What's been found is right so far, and no other way of picking is further along.
     invariant places.size <= min(at, part.size) and picks(places, part[..places.size], whole[..at])
     invariant every other: List<Size> {
       if picks(other, part, whole) and places.size < part.size { at <= other[places.size] }

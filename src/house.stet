@@ -73,6 +73,7 @@ pub spec fn restores_copies(before: House, after: House, at: Size, lines: [Line]
     and (texts_of(lines) != whole or now.route == was.full_route)
 }
 
+// Adding or removing lines doesn't disturb the others.
 pub spec fn leaves_the_rest(before: House, after: House, at: Size, lines: [Line]) -> Bool {
   was = before.floors.get(at) else return true
   after.floors.get(at) is some(now)
