@@ -1,18 +1,19 @@
 # Notes
 
 ## Open questions
+- **Which copy of a repeated line is it, when the text doesn't say?** Two rules can conflict. Say that `A R B R` is cut to `B R`, then to `R`, and then becomes `A R B`. Adding lines mustn't move that R, so it keeps the second refrain's landmark, though it's now where the first one was. If the whole list then comes back, each refrain returns to its own landmark, although that too only adds lines. Adding lines changes the order of the copies only when, as there, that puts every line back where it belongs.
 - **How does she show that she recalled an item?** The spec says that keys are read singly, so she says the item to herself, reveals it, and answers yes or no. Nothing checks her word for it.
 - **Which lists are ordered?** All of them. A list of loose facts is walked in the order of its file too.
 - **Does a shut door stop her?** No, since the walk has to visit every due item. A door shows that its room is known, and she goes round one that stays shut.
 
 ## Rules that must always hold
-1. Adding or removing material never moves one of my items from its landmark, or loses its reminder.
+1. Adding or removing material never moves one of my items from its landmark, or loses its reminder. When a list that I cut down is whole again, each copy of a repeated line has its own landmark back.
 2. Every item has a landmark of its own, which is like no other and looks the same on every visit.
-3. Today's walk visits every item that's due, and takes each list in its order.
+3. Today's walk visits every item that's due, and takes each list in its order. My answer is recorded for the item on the screen, and no other.
 4. An item that I miss comes back sooner than it would have if I'd remembered it.
 5. Once I've placed an item, it stays hidden until I've had my try at recalling it.
 6. A room's door is open just when I've recalled all that was due there.
-7. My house is still there next time, whatever stopped the program.
+7. My house is still there next time, whatever stopped the program. If it's been damaged, it's refused and left as it is.
 
 ## Other rules
 - A list is known by its file's name, without the folder or the extension. Another file with that name updates the same list.
@@ -20,7 +21,9 @@
 - `--split` is remembered for each list. A sentence ends at a blank line, or at . ! ? or … before a space, unless a small letter follows or it's an initial or a title such as "Dr.".
 - A file that's empty or isn't UTF-8 is refused, and then none of the files is loaded.
 - Nothing is ever deleted. A removed line or list is put away, and has its landmarks, reminders and reviews if it comes back. A line that's moved to another list is a new item there.
-- A line that replaces a nearly equal one is a correction: at most one character in ten differs, or one in a line of four or more. It keeps the landmark and the reminder, but its reviews start again. Any larger edit makes a new item.
+- If copies of a line are removed and the text doesn't say which, the earliest stay. A copy that comes back is known by where it was in the list, and then by the last line before it that isn't repeated. So swapping one verse for another that was put away swaps their refrains too.
+- A house that was saved before those places were recorded goes by the order of its landmarks. Copies that had already traded landmarks stay as they are. Once a house has been saved again, an older build refuses it.
+- A line that replaces a nearly equal one is a correction: at most one character in ten differs, or one in a line of four or more. It keeps the landmark and the reminder, but its reviews start again. Any larger edit makes a new item. It isn't a correction if the old text is still in the list, or if the list has ever had the new text.
 - A room starts with four landmarks and has space for eight. An added line goes between its neighbors if there's space, and otherwise in a new room. The walk follows the list, so it may then leave a room and come back.
 - Today's walk takes the lists in the order that they were first loaded, and includes new items. An item that has just been placed is due at once.
 - An item that's skipped, or revealed and not answered, keeps its date. A hint costs nothing.

@@ -39,14 +39,29 @@ Each list has a floor, named after its file. To change a list, edit its file and
 `q` quits. Each recall in a row earns an item a longer rest: 1, 2, 4, 7, 14, 30, 60, 120, 240 and then 365 days. A missed item stays due, and starts again from 1.
 
 ## What's proved
-- **Nothing moves.** Loading a list leaves every item at its landmark with its reminder and its reviews, and leaves other lists alone. Each line gets a different landmark, and gets a new one only if no item of that list with the same text is left over. Removing a list changes no item. Which copy of a repeated line keeps which landmark is only tested.
-- **Corrections are confined.** Just before a list is loaded, a line with a mended typo takes over its old item. An item whose text is still in the list is never chosen for that. Telling a typo from a new line is only tested.
-- **The walk is complete and in order.** Today's walk has every item that's new or due, once, has no others, and takes each list in its order.
+The proofs are about what the screen and the command line call, from the lines that were cut from a file to the house in memory. Each covers the calls that return, so none rules out a panic.
+
+- **Nothing moves.** No item is ever lost, or moved to another landmark or list. Loading a list leaves other lists alone, and changes no item's text, reminder or reviews, apart from the corrections below. Each line gets a different landmark, and gets a new one only if no item of that list with the same text is left over. Removing a list changes no item.
+- **Repeated lines keep their landmarks.** If you only remove lines, the rest stay at their landmarks, in their order. If you only add lines, no item is put away. However you cut down a list from its first version, and however often, loading that version again gives every line its first landmark. For any other edit, which copy of a repeated line gets which of its landmarks is only tested. That includes putting back just some of the lines, and the order of the copies after you add lines.
+- **Corrections are confined.** A correction changes only an item of the list that's being loaded, whose text has left that list. The item keeps its landmark and reminder, takes the text of a line that's new there, and starts its reviews again. Only adding or only removing lines corrects nothing. Telling a typo from a new line is only tested, and so is that the corrected item stays on the walk.
+- **The walk is complete and in order.** Today's walk has every item that's new or due, once, has no others, and takes each list in its order. If you place or answer each item, you stop at each of those in turn, whatever your answers are. Skipping or going back moves you by just one stop.
+- **An answer goes to the item that you revealed,** and changes nothing else. Placing an item and writing a reminder also change just the item at your stop.
+- **A placed item is hidden** on its card until you reveal it at that stop. Before that, the card has only the hints that you ask for. That the screen shows this card and no more, and what an outline leaves out, are only tested.
 - **A miss comes back sooner** than a recall would have, whatever the item's history and the date. Answering again on the same day can't earn a longer rest than remembering would have.
-- **A door is open** just when nothing in its room is new or due. Only due items are dusty, and waiting never clears dust.
+- **A door is open** just when nothing in its room is new or due. A room with a missed or overdue item is dusty, and one with an open door isn't. Only due items are dusty, and waiting never clears dust.
 - **Landmarks differ.** No two get the same object, color and quirk, unless a number tells them apart. The words and pictures for those are only tested.
+- **Every change to the house is marked for saving.** That it then reaches the disk is only tested.
+
+## What's checked as a house is read
+A damaged house is refused and left as it is. That means one that isn't JSON of the right shape, or in which:
+- a route names a landmark twice, one with no item, or another floor's item
+- two floors have the same name, two items have the same landmark, or an item's floor is missing
+- a floor's record of where its put-away lines belong doesn't have each of its items once
+
+The program is proved never to build a house with one of those three faults. There's no checksum, so damage that leaves a possible house, such as a changed letter or date, isn't noticed.
 
 ## What's only tested
-The screens and keys, including that an item stays hidden until you reveal it; cutting text into items; the local date; and saving, which is tried with kills, power cuts and a failing disk. A script runs the built program on lists of 50,000 lines.
-
-A saved house is checked as it's read, and a damaged one is refused and left as it is.
+- The screens and keys. A plain model follows generated keys, and checks which stop is on the screen and which item each key changed.
+- Cutting text into items, and the local date.
+- Saving, which is tried with signals, kills, power cuts and a failing disk.
+- Speed. A script runs the built program on lists of 50,000 lines.
