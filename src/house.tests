@@ -181,3 +181,14 @@ test "a long edit of a list of repeats moves nothing either" {
   left = shrinking.sing(shorter)
   expect whole.filter(landmark => left.has(landmark)) == left
 }
+
+test "a verse keeps its refrain when one verse is dropped and another is added" {
+  expect route_after(["ARSBRS", "BRSCRS"])[..3] == [7, 9, 11]
+  expect route_after(["ARSBRSZ", "ARSBRS", "BRSCRSZ"])[..3] == [7, 9, 11]
+}
+
+test "cutting the opening, or adding one, moves none of the rest" {
+  expect route_after(["ARBRC", "RC"]) == [7, 9]
+  expect route_after(["31415926535", "15926535"]) == [7, 9, 11, 13, 15, 17, 19, 21]
+  expect route_after(["RSC", "ARSBRSC"])[4..] == [1, 3, 5]
+}
