@@ -192,3 +192,38 @@ test "cutting the opening, or adding one, moves none of the rest" {
   expect route_after(["31415926535", "15926535"]) == [7, 9, 11, 13, 15, 17, 19, 21]
   expect route_after(["RSC", "ARSBRSC"])[4..] == [1, 3, 5]
 }
+
+// The verses aren't all loaded first, so one edit can add some, drop some and bring some back.
+test "a verse that stays keeps its refrain, whatever comes and goes around it" (
+  versions: List<u8>,
+) {
+  refrain = each("R", "RS", "RSR")
+  var house = House.new(0), previous = Map<Text, List<Landmark>>()
+  for kept in versions {
+    verses =
+      only_kept(["A", "B", "C", "D", "E"].map(verse => List.filled(1, "{verse}{refrain}")), kept)
+    route = house.sing(verses.join(""))
+    var current = Map<Text, List<Landmark>>()
+    for at, homes in route.chunks(refrain.size + 1) { current[verses[at]] = copy homes }
+    for verse, homes in current { expect (previous.get(verse) else homes) == homes }
+    previous = current
+  }
+}
+
+// `short` is `long` with one unbroken stretch left out.
+fn is_one_cut(long: [Landmark], short: [Landmark]) -> Bool {
+  any at in 0..=short.size {
+    long[..at] == short[..at] and long.last_items(short.size - at) == short[at..]
+  }
+}
+
+// Several stretches may read the same, so any one of them will do.
+test "cutting or adding one passage changes the route in just one place" (
+  before: List<Letter>,
+  passage: List<Letter>,
+  after: List<Letter>,
+) {
+  (long, short) = (spelled(before + passage + after), spelled(before + after))
+  expect is_one_cut(route_after([long]), route_after([long, short]))
+  expect is_one_cut(route_after([short, long]), route_after([short]))
+}
