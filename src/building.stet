@@ -5,6 +5,7 @@ import ./item { Item, Items, texts_at, wording }
 import ./landmarks { Landmark, Room, room_of, spots_per_room }
 import ./matching { holds }
 import ./material { Line, texts_of }
+import ./neighbors
 
 // Rooms are furnished at every other spot, starting from this one. That leaves a gap for a line
 // that's added later.
@@ -138,11 +139,13 @@ pub fn furnish(
   texts = texts_of(lines)
   proof pigeonhole(route, landmark => landmark, full)
   if texts == texts_at(items, full) { return copy full }
-  if lines.size < route.size and excerpts.find(texts, texts_at(items, route)) is some(places) {
+  was = texts_at(items, route)
+  links = neighbors.follow(was, texts)
+  if lines.size < route.size and excerpts.find(texts, was, links.to_old) is some(places) {
     return places.map(place => route[place])
   }
 
-  found = matching.find_landmarks(items, floor, route, full, lines)
+  found = matching.find_landmarks(items, floor, route, full, lines, links)
   next = next_found(found)
   var built = List<Landmark>(), unbuilt: Room = 0
   for at, line in lines {

@@ -3,6 +3,7 @@
 import diff
 import ./item { Items, texts_at }
 import ./landmarks { Landmark }
+import ./neighbors { Links }
 
 pub data Guess { line: Size, landmark: Landmark }
 
@@ -73,19 +74,28 @@ fn best_pairs(slots: [Slot], lines: [Wanted]) -> List<Guess> {
   pairs
 }
 
-// Lays the lines along the full route. Those that occur once split the search into short stretches.
+// Cuts a list before each line that occurs once, and returns each stretch's ends by that line.
+fn stretches(texts: [Str], is_single: fn(Str) -> Bool) -> Map<Text?, (Size, Size)> {
+  var found = Map<Text?, (Size, Size)>(), leader: Text? = none
+  for at, text in texts {
+    if is_single(text) { leader = "{text}" }
+    found.get_or_insert(leader, (at, at)).1 = at + 1
+  }
+
+  found
+}
+
+// Lays the lines along the full route a stretch at a time, wherever each stretch now is.
 fn align(slots: [Slot], lines: [Wanted], is_single: fn(Str) -> Bool) -> List<Guess> {
-  var pairs = List<Guess>(), first_slot = 0, first_line = 0
-  for change in diff.items(slots.map(slot => slot.text), lines.map(line => line.text)) {
-    if change is :same(slot, line) and is_single(lines[line].text) {
-      pairs += best_pairs(slots[first_slot..slot], lines[first_line..line])
-      pairs.push(Guess { line, landmark: slots[slot].landmark })
-      first_slot = slot + 1
-      first_line = line + 1
+  homes = stretches(slots.map(slot => slot.text), is_single)
+  var pairs = List<Guess>()
+  for leader, (start, end) in stretches(lines.map(line => line.text), is_single) {
+    if homes.get(leader) is some((from, to)) {
+      pairs += best_pairs(slots[from..to], lines[start..end])
     }
   }
 
-  pairs + best_pairs(slots[first_slot..], lines[first_line..])
+  pairs
 }
 
 // A verse that comes back somewhere else brings its own refrain.
@@ -105,9 +115,16 @@ fn by_verse(slots: [Slot], lines: [Wanted]) -> List<Guess> {
 }
 
 // Returns the likeliest guesses first. `route` is the list as it was.
-pub fn guess(items: Items, route: [Landmark], full: [Landmark], texts: [Text]) -> List<Guess> {
+pub fn guess(
+  items: Items,
+  route: [Landmark],
+  full: [Landmark],
+  texts: [Text],
+  links: Links,
+) -> List<Guess> {
   (was, whole) = (texts_at(items, route), texts_at(items, full))
-  stayed = diff.items(was, texts).filter_map(change => {
+  linked = links.to_old.map((line, before) => Guess { line, landmark: route[before] })
+  stayed = linked + diff.items(was, texts).filter_map(change => {
     if change is :same(before, line) { Guess { line, landmark: route[before] } } else { none }
   })
 
@@ -134,6 +151,15 @@ pub fn guess(items: Items, route: [Landmark], full: [Landmark], texts: [Text]) -
 
   lines =
     List.filled_by(texts.size, line => Wanted { line, text: texts[line], context: around[line] })
-  aligned = align(slots, lines, text => singles.has(text) and wanted[text] == 1)
-  aligned + stayed + by_verse(slots, lines)
+  aligned = align(slots, lines, text => singles.has(text) and wanted.get(text) == 1)
+
+  // A verse that stayed keeps the refrain that it has, unless every copy can go back to its place.
+  copies_at_home = aligned.count(pair => not singles.has(texts[pair.line]))
+  is_whole_again = aligned.size == lines.size and copies_at_home == slots.size - singles.size
+  settled = linked.filter(pair => {
+    verse = around[pair.line].before
+    not is_whole_again and verse is not none and on_route[pair.landmark].before == verse
+  })
+
+  settled + aligned + stayed + by_verse(slots, lines)
 }

@@ -202,10 +202,20 @@ test "a verse that stays keeps its refrain, whatever comes and goes around it" (
   for kept in versions {
     verses =
       only_kept(["A", "B", "C", "D", "E"].map(verse => List.filled(1, "{verse}{refrain}")), kept)
+    before = house
     route = house.sing(verses.join(""))
     var current = Map<Text, List<Landmark>>()
     for at, homes in route.chunks(refrain.size + 1) { current[verses[at]] = copy homes }
-    for verse, homes in current { expect (previous.get(verse) else homes) == homes }
+
+    // The exception in NOTES.md: every copy is back, and each is where it belongs.
+    whole = (before.floors.first()?.full_route else []).filter(landmark => {
+      "{refrain}{verses.join("")}".contains(before.items[landmark].text)
+    })
+
+    for verse, homes in current {
+      expect (previous.get(verse) else homes) == homes or route == whole
+    }
+
     previous = current
   }
 }
@@ -226,4 +236,10 @@ test "cutting or adding one passage changes the route in just one place" (
   (long, short) = (spelled(before + passage + after), spelled(before + after))
   expect is_one_cut(route_after([long]), route_after([long, short]))
   expect is_one_cut(route_after([short, long]), route_after([short]))
+}
+
+test "a verse keeps its refrain when the verses that had it before come back" {
+  expect route_after(["CRDRER", "BR", "BRCRDRER"])[..2] == route_after(["CRDRER", "BR"])
+  expect route_after(["CRER", "DRER", "CR", "CRDR"])[..2] == route_after(["CRER", "DRER", "CR"])
+  expect route_after(["ARCR", "BRCRDRER", "ARER", "ARDR"])[..2] == [1, 11]
 }

@@ -5,6 +5,7 @@ import ./guessing { Guess }
 import ./item { Items, texts_at, wording }
 import ./landmarks { Landmark }
 import ./material { Line, texts_of }
+import ./neighbors { Links }
 
 pub fn holds(items: Items, landmark: Landmark, floor: Size, text: Str) -> Bool {
   items.get(landmark) is some(item) and item.floor == floor and item.text == text
@@ -73,6 +74,7 @@ fn first_pairing(
   route: [Landmark],
   full: [Landmark],
   lines: [Line],
+  links: Links,
 ) -> Pairing {
   proved require is_route(route, items, floor)
 
@@ -82,11 +84,11 @@ fn first_pairing(
   }
 
   texts = texts_of(lines)
-  guesses = guessing.guess(items, route, full, texts)
+  guesses = guessing.guess(items, route, full, texts, links)
   var guessed = Pairing.new(lines.size)
   guessed.follow(guesses, items, floor, lines)
   if guessed.keeps(route, full) { return guessed }
-  places = excerpts.find(texts_at(items, route), texts) else return guessed
+  places = excerpts.find(texts_at(items, route), texts, links.to_new) else return guessed
 
   var pairing = Pairing.new(lines.size)
   for at, landmark in route {
@@ -127,6 +129,7 @@ pub fn find_landmarks(
   route: [Landmark],
   full: [Landmark],
   lines: [Line],
+  links: Links,
 ) -> List<Landmark?> {
   proved require is_route(route, items, floor)
 
@@ -152,7 +155,7 @@ pub fn find_landmarks(
     every landmark in route { result.has(landmark) }
   }
 
-  var pairing = first_pairing(items, floor, route, full, lines)
+  var pairing = first_pairing(items, floor, route, full, lines, links)
 
   // A line that's left takes any free item with its text.
   index = index_by_text(items, floor, route)
