@@ -243,3 +243,16 @@ test "a verse keeps its refrain when the verses that had it before come back" {
   expect route_after(["CRER", "DRER", "CR", "CRDR"])[..2] == route_after(["CRER", "DRER", "CR"])
   expect route_after(["ARCR", "BRCRDRER", "ARER", "ARDR"])[..2] == [1, 11]
 }
+
+fn House.date(edit self, events: Str) -> List<Landmark> {
+  floor = @load("history", material.cut(events))
+  @floors[floor].route
+}
+
+test "two lines that differ only in their numbers don't trade landmarks" {
+  var cut = House.new(0), grown = House.new(0)
+  _ = cut.date("1900. Quanta\n1914. War begins\n1939. War begins")
+  expect cut.date("1900. Quanta\n1939. War begins") == [1, 5]
+  _ = grown.date("1939. War begins")
+  expect grown.date("1914. War begins\n1939. War begins") == [0, 1]
+}
