@@ -256,3 +256,34 @@ test "two lines that differ only in their numbers don't trade landmarks" {
   _ = grown.date("1939. War begins")
   expect grown.date("1914. War begins\n1939. War begins") == [0, 1]
 }
+
+fn timeline(events: [(Int, Letter)]) -> Text {
+  events.map(((number, letter)) => "{number}. {letter.name}").join("\n")
+}
+
+test "a line whose number and text are unchanged keeps its landmark" (
+  events: List<(Letter, Bool)>,
+  shrinks: Bool,
+) {
+  all = List.filled_by(events.size, at => (1900 + at, events[at].0))
+  some_of = all.filter(((year, _)) => events[year - 1900].1)
+  var house = House.new(0), homes = Map<Int, Landmark>()
+  for version in if shrinks { [all, some_of] } else { [some_of, all] } {
+    for at, landmark in house.date(timeline(version)) {
+      expect homes.get_or_insert(version[at].0, landmark) == landmark
+    }
+  }
+}
+
+test "numbers that only count the lines don't decide which copy is which" (
+  events: List<(Letter, Bool)>,
+  shrinks: Bool,
+) {
+  all = events.map(((letter, _)) => letter)
+  some_of = events.filter(((_, stays)) => stays).map(((letter, _)) => letter)
+  var numbered = House.new(0), plain = House.new(0)
+  for version in if shrinks { [all, some_of] } else { [some_of, all] } {
+    counted = List.filled_by(version.size, at => (at + 1, version[at]))
+    expect numbered.date(timeline(counted)) == plain.sing(spelled(version))
+  }
+}
