@@ -21,7 +21,7 @@
 - `--split` is remembered for each list. A sentence ends at a blank line, or at . ! ? or … before a space, unless a small letter follows or it's an initial or a title such as "Dr.".
 - A file that's empty or isn't UTF-8 is refused, and then none of the files is loaded.
 - Nothing is ever deleted. A removed line or list is put away, and has its landmarks, reminders and reviews if it comes back. A line that's moved to another list is a new item there.
-- A copy of a repeated line that stays is known by the unchanged lines before it, or else by those after it. If the text doesn't say which copies were removed, the earliest stay. A copy that comes back is known by where it was in the list, and then by the last line before it that isn't repeated. So swapping one verse for another that was put away swaps their refrains too.
+- A copy of a repeated line that stays is known by its number, unless the edit renumbers any line. Otherwise it's known by the unchanged lines before it, or else by those after it. If the text doesn't say which copies were removed, the earliest stay. A copy that comes back is known by where it was in the list, and then by the last line before it that isn't repeated. So swapping one verse for another that was put away swaps their refrains too.
 - A house that was saved before those places were recorded goes by the order of its landmarks. Copies that had already traded landmarks stay as they are. Once a house has been saved again, an older build refuses it.
 - A line that replaces a nearly equal one is a correction: at most one character in ten differs, or one in a line of four or more. It keeps the landmark and the reminder, but its reviews start again. Any larger edit makes a new item. It isn't a correction if the old text is still in the list, or if the list has ever had the new text.
 - A room starts with four landmarks and has space for eight. An added line goes between its neighbors if there's space, and otherwise in a new room. The walk follows the list, so it may then leave a room and come back.

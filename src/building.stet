@@ -119,11 +119,12 @@ pub proof fn builds_nothing(
   }
 }
 
-// Returns the floor's new route.
+// Returns the floor's new route. `labels` are those that the lines of `route` had.
 pub fn furnish(
   edit items: Items,
   floor: Size,
   route: [Landmark],
+  labels: [Text],
   full: [Landmark],
   lines: [Line],
 ) -> List<Landmark> {
@@ -140,7 +141,8 @@ pub fn furnish(
   proof pigeonhole(route, landmark => landmark, full)
   if texts == texts_at(items, full) { return copy full }
   was = texts_at(items, route)
-  links = neighbors.follow(was, texts)
+  old_lines = List.filled_by(was.size, at => Line { text: was[at], label: labels[at] })
+  links = neighbors.follow(old_lines, lines)
   if lines.size < route.size and excerpts.find(texts, was, links.to_old) is some(places) {
     return places.map(place => route[place])
   }

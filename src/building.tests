@@ -3,7 +3,8 @@ fn route_after(versions: [Str]) -> List<Landmark> {
   var items = Items(), route = List<Landmark>()
   for version in versions {
     full = full_route.guess(items, 0, route)
-    route = furnish(edit items, 0, route, full, version.char_list().map(c => Line { text: "{c}" }))
+    lines = version.char_list().map(c => Line { text: "{c}" })
+    route = furnish(edit items, 0, route, List.filled(route.size, ""), full, lines)
   }
 
   route
@@ -28,7 +29,7 @@ test "a removed line's landmark waits for it" {
 
 test "two lists never share a room" {
   var items = Items()
-  expect furnish(edit items, 0, [], [], [Line { text: "a" }]) == [1]
-  expect furnish(edit items, 1, [], [], [Line { text: "a" }]) == [9]
-  expect furnish(edit items, 0, [1], [1], [Line { text: "a" }, Line { text: "b" }]) == [1, 3]
+  expect furnish(edit items, 0, [], [], [], [Line { text: "a" }]) == [1]
+  expect furnish(edit items, 1, [], [], [], [Line { text: "a" }]) == [9]
+  expect furnish(edit items, 0, [1], [""], [1], [Line { text: "a" }, Line { text: "b" }]) == [1, 3]
 }

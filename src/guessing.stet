@@ -153,12 +153,14 @@ pub fn guess(
     List.filled_by(texts.size, line => Wanted { line, text: texts[line], context: around[line] })
   aligned = align(slots, lines, text => singles.has(text) and wanted.get(text) == 1)
 
-  // A verse that stayed keeps the refrain that it has, unless every copy can go back to its place.
+  // A line that still has its number, or still follows its verse, keeps the item that it has,
+  // unless every copy can go back to its place.
   copies_at_home = aligned.count(pair => not singles.has(texts[pair.line]))
   is_whole_again = aligned.size == lines.size and copies_at_home == slots.size - singles.size
   settled = linked.filter(pair => {
     verse = around[pair.line].before
-    not is_whole_again and verse is not none and on_route[pair.landmark].before == verse
+    follows_verse = verse is not none and on_route[pair.landmark].before == verse
+    not is_whole_again and (follows_verse or links.numbered.has(pair.line))
   })
 
   settled + aligned + stayed + by_verse(slots, lines)

@@ -100,7 +100,7 @@ pub fn House.load(edit self, name: Str, lines: [Line], split: Split = :lines) ->
   if full.is_empty() { full = full_route.guess(@items, at, @floors[at].route) }
 
   places = excerpts.find(texts_of(lines), texts_at(@items, full))
-  route = building.furnish(edit @items, at, @floors[at].route, full, lines)
+  route = building.furnish(edit @items, at, @floors[at].route, @floors[at].labels, full, lines)
   if places is some(kept) {
     spec spare = kept.map(place => full[place])
     proof building.builds_nothing(old @items, @items, at, route, spare, lines)

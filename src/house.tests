@@ -255,6 +255,11 @@ test "two lines that differ only in their numbers don't trade landmarks" {
   expect cut.date("1900. Quanta\n1939. War begins") == [1, 5]
   _ = grown.date("1939. War begins")
   expect grown.date("1914. War begins\n1939. War begins") == [0, 1]
+
+  // It's the same when the line that's added takes over a copy that was put away.
+  _ = cut.date("1900. Quanta\n1914. War begins\n1939. War begins\n1950. War begins")
+  expect cut.date("1939. War begins") == [5]
+  expect cut.date("1939. War begins\n1950. War begins")[0] == 5
 }
 
 fn timeline(events: [(Int, Letter)]) -> Text {

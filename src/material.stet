@@ -7,6 +7,8 @@ pub type Split = lines | sentences
 // renumbering a list doesn't make its lines look new.
 pub data Line { text: Text, label: Text = "" }
 
+pub fn Line.is_numbered(self) -> Bool { @label.bytes.any(byte => byte.is_digit()) }
+
 pub fn texts_of(lines: [Line]) -> List<Text> { lines.map(line => line.text) }
 
 fn is_label(word: Str) -> Bool {

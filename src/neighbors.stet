@@ -1,10 +1,13 @@
 // Follows the lines of a list through an edit. A line that occurs once in each version is known by
-// its text. A copy of a repeated line is known by the unchanged run that joins it to such a line.
+// its text. A copy of a repeated line is known by its number, or else by the unchanged run that
+// joins it to a line that's known.
+import ./material { Line, texts_of }
 
 // The lines that were followed, from their places in each version to their places in the other.
 pub type Links {
   pub readonly to_new: Map<Size, Size> = Map(),
   pub readonly to_old: Map<Size, Size> = Map(),
+  pub readonly numbered: Set<Size> = Set(),  // the new places of those known by their numbers
 }
 
 // Returns false, and does nothing, if the lines differ or either is missing or spoken for.
@@ -23,26 +26,40 @@ fn Links.spread(edit self, was: [Text], now: [Text], from: (Int, Int), step: Int
   while @join(was, now, from.0 + offset, from.1 + offset) { offset += step }
 }
 
-// The place of each text, or none for one that's repeated.
-fn only_places(texts: [Text]) -> Map<Text, Size?> {
-  var places = Map<Text, Size?>()
-  for at, text in texts {
-    places[text] = if places.has(text) { none } else { at }
+// The place of each line, or none for one that's repeated.
+fn only_places<T: Key + Copy>(lines: [T]) -> Map<T, Size?> {
+  var places = Map<T, Size?>()
+  for at, line in lines {
+    places[line] = if places.has(line) { none } else { at }
   }
 
   places
 }
 
-// The old and new places of the texts that occur once in each.
-fn single_pairs(was: [Text], now: [Text]) -> List<(Size, Size)> {
+// The old and new places of the lines that occur once in each.
+fn single_pairs<T: Key + Copy>(was: [T], now: [T]) -> List<(Size, Size)> {
   old_places = only_places(was)
-  only_places(now).filter_map((text, new_place) => (try try old_places.get(text), try new_place))
+  only_places(now).filter_map((line, new_place) => (try try old_places.get(line), try new_place))
+}
+
+// The texts that have a label in `lines` which they don't have in `others`.
+fn relabeled(lines: [Line], others: [Line]) -> Set<Text> {
+  known = Set.of(others)
+  Set.of(lines.filter(line => not known.has(line)).map(line => line.text))
+}
+
+// Once a text has lost one number and gained another, she may have renumbered the whole list.
+fn numbered_pairs(was: [Line], now: [Line]) -> List<(Size, Size)> {
+  if relabeled(was, now).has_any(relabeled(now, was)) { return [] }
+  single_pairs(was, now).filter(((_, new_place)) => now[new_place].is_numbered())
 }
 
 // A refrain goes with the line before it, or else the one after it, or else an end of the list.
-pub fn follow(was: [Text], now: [Text]) -> Links {
-  var links = Links {}
-  known = single_pairs(was, now)
+pub fn follow(old_lines: [Line], new_lines: [Line]) -> Links {
+  (was, now) = (texts_of(old_lines), texts_of(new_lines))
+  numbered = numbered_pairs(old_lines, new_lines)
+  known = numbered + single_pairs(was, now)
+  var links = Links { numbered: Set.of(numbered.map(((_, new_place)) => new_place)) }
   for (old_place, new_place) in known { _ = links.join(was, now, old_place, new_place) }
   for step in [1, -1] {
     for pair in known { links.spread(was, now, pair, step) }
