@@ -41,10 +41,11 @@ class Visit:
                 column += 1
         return "\n".join("".join(cells) for cells in rows)
 
-    def press(self, keys, expected):
+    def press(self, keys, expected, seconds=60):
         os.write(self.keyboard, keys.encode())
         while expected not in self.screen():
-            assert select.select([self.keyboard], [], [], 60)[0], f"{expected}?\n{self.screen()}"
+            is_ready = select.select([self.keyboard], [], [], seconds)[0]
+            assert is_ready, f"{expected}?\n{self.screen()}"
             self.output += os.read(self.keyboard, 65536)
 
     def quit(self):
@@ -119,3 +120,19 @@ for name, verse_count, choruses in [("ballad.txt", 25_000, 1), ("chant.txt", 100
     assert half == [landmark for at, landmark in enumerate(whole) if at // (choruses + 1) % 2 == 0]
     assert whole_again == whole
     print(f"{name}: {time.monotonic() - started:.1f} s")
+
+
+def load_in_time(house, lines):
+    """Each of these loads takes a second or so, and over a minute if the time is quadratic."""
+    write_list("list.txt", lines)
+    visit = Visit("--house", house, "list.txt")
+    try:
+        visit.press("", " added", seconds=20)
+    except AssertionError:
+        visit.program.kill()
+        raise AssertionError(f"{house}: {len(lines)} lines weren't loaded in time") from None
+    visit.quit()
+
+
+load_in_time("echo", ["Hey"] * 100_000)
+load_in_time("echo", ["Hey"] * 200_000)
