@@ -134,5 +134,15 @@ def load_in_time(house, lines):
     visit.quit()
 
 
-load_in_time("echo", ["Hey"] * 100_000)
-load_in_time("echo", ["Hey"] * 200_000)
+# However repetitive a list is, it's quick to double, thin out, reorder, respell and restore.
+for shape, lines in {
+    "echo": ["Hey"] * 100_000,
+    "dated": [f"{year}. War" for year in range(50_000)],
+    "digits": [str(at * at // 7 % 10) for at in range(50_000)],
+    "chant": [line for at in range(50) for line in [f"Verse {at}"] + ["Hey"] * 999],
+}.items():
+    started = time.monotonic()
+    respelled = [f"{line}!" for line in lines]
+    for version in [lines, lines * 2, lines[::3], sorted(lines), respelled, lines * 2]:
+        load_in_time(shape, version)
+    print(f"{shape}: {time.monotonic() - started:.1f} s")
