@@ -105,16 +105,23 @@ fn first_pairing(
   pairing
 }
 
-// The landmarks of a floor's items, by their text. Those on `route` are listed first as well, so
-// that they're preferred to items that were put away.
+// The landmarks of a floor's items, by their text, with the one to try first at the end. Those on
+// `route` are listed again there, so that they're preferred to items that were put away.
 fn index_by_text(items: Items, floor: Size, route: [Landmark]) -> Map<Text, List<Landmark>> {
   claim every landmark, item in items {
     if item.floor == floor { result.get(item.text) is some(same) and same.has(landmark) }
   }
 
   var index = Map<Text, List<Landmark>>()
-  for landmark in route { index.get_or_insert(items[landmark].text, []).push(landmark) }
-  for landmark, item in items {
+  candidates = (route + items.keys()).reversed()
+  for at, landmark in candidates {
+    invariant every done in 0..at {
+      if items.get(candidates[done]) is some(item) and item.floor == floor {
+        index.get(item.text) is some(same) and same.has(candidates[done])
+      }
+    }
+
+    item = items[landmark]
     if item.floor == floor { index.get_or_insert(item.text, []).push(landmark) }
   }
 
@@ -157,9 +164,16 @@ pub fn find_landmarks(
 
   var pairing = first_pairing(items, floor, route, full, lines, links)
 
-  // A line that's left takes any free item with its text.
-  index = index_by_text(items, floor, route)
+  // A line that's left takes any free item with its text. An item that has been tried leaves the
+  // index, so that the next copy of the line doesn't search past it again.
+  var index = index_by_text(items, floor, route)
   for at, line in lines {
+    invariant every landmark, item in items {
+      item.floor != floor
+        or pairing.lines.has(landmark)
+        or (index.get(item.text) is some(same) and same.has(landmark))
+    }
+
     invariant if is_excerpt(wording(items, route), texts_of(lines)) {
       every landmark in route { pairing.lines.has(landmark) }
     }
@@ -175,12 +189,20 @@ pub fn find_landmarks(
     }
 
     if pairing.landmarks[at] is not none { continue }
-    same = index.get(line.text) else continue
-    free = same.find_where(landmark => {
-      not pairing.lines.has(landmark) and holds(items, landmark, floor, line.text)
-    })
+    spec before = pairing
+    edit same = index.get(line.text) else continue
+    while pairing.landmarks[at] is none and same.pop() is some(landmark) {
+      invariant every other, item in items {
+        item.floor != floor or item.text != line.text or pairing.lines.has(other) or same.has(other)
+      }
 
-    if free is some(position) { pairing.offer(at, same[position]) }
+      invariant every other, _ in before.lines { pairing.lines.has(other) }
+      invariant every other in 0..lines.size {
+        other == at or pairing.landmarks[other] == before.landmarks[other]
+      }
+
+      if holds(items, landmark, floor, line.text) { pairing.offer(at, landmark) }
+    }
   }
 
   pairing.landmarks
