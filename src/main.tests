@@ -255,3 +255,11 @@ test "a day begins at her midnight" with scenarios {
 
   expect due_days[0].map(day => day + 1) == due_days[1]
 }
+
+test "a line can be added after the last landmark that a house can have" with scenarios {
+  on_machine(() => {
+    write_file(saved_path, sound_house.replace("[9", "[72057594037927936"))
+    write_file("b.txt", "z\nnext")
+    quit(open("b.txt", "b: 1 added, 1 kept"))
+  })
+}
