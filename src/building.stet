@@ -14,6 +14,7 @@ const first_spot = 1
 // A free spot on the way from `previous` to `next`, in a room that one of them is in.
 fn spot_on_the_way(items: Items, previous: Landmark?, next: Landmark?) -> Landmark? {
   claim if result is some(spot) { not items.has(spot) }
+  claim never panics
 
   if previous is some(after) {
     var end = (room_of(after) + 1) * spots_per_room

@@ -33,3 +33,10 @@ test "two lists never share a room" {
   expect furnish(edit items, 1, [], [], [], [Line { text: "a" }]) == [9]
   expect furnish(edit items, 0, [1], [""], [1], [Line { text: "a" }, Line { text: "b" }]) == [1, 3]
 }
+
+test "lines can be added on both sides of a landmark with any number" (number: Landmark) {
+  landmark = each(number, Landmark((1 << 56) - number))
+  var items: Items = Map.of_pairs([(landmark, Item { floor: 0, text: "a" })])
+  lines = "WXaYZ".char_list().map(c => Line { text: "{c}" })
+  expect furnish(edit items, 0, [landmark], [""], [landmark], lines)[2] == landmark
+}
