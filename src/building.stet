@@ -17,7 +17,8 @@ fn spot_on_the_way(items: Items, previous: Landmark?, next: Landmark?) -> Landma
   claim never panics
 
   if previous is some(after) {
-    var end = (room_of(after) + 1) * spots_per_room
+    // The numbers run out partway through the very last room.
+    var end = min((room_of(after) + 1) * spots_per_room, Size.largest() + 1)
     if next is some(before) and after < before < end { end = before }
     for spot in after + 1..end {
       if spot % 2 == first_spot and not items.has(spot) { return spot }
