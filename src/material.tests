@@ -51,3 +51,11 @@ test "cutting loses nothing but spaces" (pieces: List<Size>, split: Split) {
 test "no item is blank" (contents: Text, split: Split) {
   expect cut(contents, split).all(line => not line.text.is_blank())
 }
+
+test "the number of a point in a speech isn't a sentence to learn" {
+  expect cut("1. Mix it. Stir.\n2. Bake it.", :sentences) == [
+    Line { text: "Mix it.", label: "1." },
+    Line { text: "Stir." },
+    Line { text: "Bake it.", label: "2." },
+  ]
+}
