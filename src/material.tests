@@ -59,3 +59,18 @@ test "the number of a point in a speech isn't a sentence to learn" {
     Line { text: "Bake it.", label: "2." },
   ]
 }
+
+test "numbering the rows of a text changes none of its items" (
+  rows: List<(Size, Bool)>,
+  split: Split,
+) {
+  choices: [Str] = ["Mix it.", "Stir. Wait!", "“Why?”", "When? 1945. Good.", "Dr. No went in 1962."]
+  var plain = "", numbered = ""
+  for at, (choice, ends_paragraph) in rows {
+    row = "{choices[choice % choices.size]}{if ends_paragraph { "\n\n" } else { "\n" }}"
+    plain.add(row)
+    numbered.add("{at + 1}. {row}")
+  }
+
+  expect texts_of(cut(numbered, split)) == texts_of(cut(plain, split))
+}
