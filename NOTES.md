@@ -17,7 +17,7 @@
 
 ## Other rules
 - A list is known by its file's name, without the folder or the extension. Another file with that name updates the same list.
-- Blank lines and spacing are ignored. A bullet or a number such as `3.` is shown with its item but isn't part of it, so renumbering moves nothing.
+- Blank lines and spacing are ignored. A bullet or a number such as `3.` is shown with its item but isn't part of it, so renumbering moves nothing. In a speech, that goes only for a number with a full stop that opens a row and would otherwise be a sentence by itself.
 - `--split` is remembered for each list. A sentence ends at a blank line, or at . ! ? or … before a space, unless a small letter follows or it's an initial or a title such as "Dr.".
 - A file that's empty or isn't UTF-8 is refused, and then none of the files is loaded.
 - Nothing is ever deleted. A removed line or list is put away, and has its landmarks, reminders and reviews if it comes back. A line that's moved to another list is a new item there.

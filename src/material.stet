@@ -52,13 +52,25 @@ fn ends_sentence(word: Str, next: Str) -> Bool {
 fn cut_sentences(text: Str) -> List<Line> {
   var lines = List<Line>()
   for rows in text.lines().split_where(row => unicode.trim(row).is_empty()) {
-    words = rows.flat_map(row => unicode.words(row))
-    var start = 0
+    var words = List<Str>(), row_starts = Set<Size>()
+    for row in rows {
+      row_starts.add(words.size)
+      words += unicode.words(row)
+    }
+
+    var start = 0, label = ""
     for end in 1..=words.size {
-      if end == words.size or ends_sentence(words[end - 1], words[end]) {
-        lines.push(Line { text: words[start..end].join(" ") })
-        start = end
+      if end < words.size and not ends_sentence(words[end - 1], words[end]) { continue }
+
+      // A number such as "3." that opens a row reads as a sentence, but only labels the next one.
+      sentence = words[start..end].join(" ")
+      if is_label(sentence) and row_starts.has(start) and label.is_empty() and end < words.size {
+        label = sentence
+      } else {
+        lines.push(Line { text: sentence, label: replace(edit label, "") })
       }
+
+      start = end
     }
   }
 
