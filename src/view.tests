@@ -348,3 +348,10 @@ test "with repeats and near misses, a corrected item is walked, and the house re
     expect json.decode_saved<House>(json.encode(loaded)) == loaded
   }
 }
+
+test "she can see which list she's choosing after loading sixty" {
+  var visitor = visitor_with("")
+  for number in 0..60 { visitor.app.load("spanish lesson {number}", "fact") }
+
+  expect visitor.press(down).contains("▸ spanish lesson 58")
+}
