@@ -355,3 +355,15 @@ test "she can see which list she's choosing after loading sixty" {
 
   expect visitor.press(down).contains("▸ spanish lesson 58")
 }
+
+test "however many lists were loaded, each key that chooses one shows it" (
+  count: u8,
+  climbs: Bool,
+) {
+  var visitor = visitor_with("")
+  for number in 0..=Int(count) + 1 { visitor.app.load("lesson {number}", "fact") }
+
+  expect visitor.press("").contains("lesson 0: 1 added")
+  chosen = Int(count) + Int(climbs)
+  expect visitor.press(if climbs { up } else { down }).contains("▸ lesson {chosen} ")
+}
