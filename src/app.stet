@@ -91,11 +91,14 @@ pub fn App.load(edit self, name: Str, contents: Str, asked: Split? = none) {
 // Returns none if the house is empty.
 pub fn App.chosen_floor(self) -> Size? { @house.open_floors().get(@chosen) }
 
+// Choosing clears the notice, since one about many lists can hide the house.
 pub fn App.choose_above(edit self) {
+  @notice.clear()
   if @chosen + 1 < @house.open_floors().size { @chosen += 1 }
 }
 
 pub fn App.choose_below(edit self) {
+  @notice.clear()
   if @chosen > 0 { @chosen -= 1 }
 }
 
@@ -105,10 +108,10 @@ pub fn App.remove_list(edit self, floor: Size) {
   }
 
   @house.close(floor)
+  @choose_below()
   @notice = "{@house.floors[floor].name} is put away. Load its file to bring it back."
   @is_confirming_removal = false
   @is_saved = false
-  @choose_below()
 }
 
 // She's at the first of these stops, if there are any.
