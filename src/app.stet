@@ -2,7 +2,7 @@
 // says what day it is.
 part promises
 
-import ./building { reuses_landmarks, spells_out }
+import ./building { builds_afresh, reuses_landmarks, spells_out }
 import ./corrections { at_most_corrects }
 import ./excerpts { is_excerpt }
 import ./house { Floor, House, changes_only, keeps_places, leaves_the_rest, restores_copies }
@@ -66,6 +66,12 @@ pub fn App.load(edit self, name: Str, contents: Str, asked: Split? = none) {
     @house.find_floor(name) is some(at) and @house.floors[at].split == split
   }
 
+  // Cutting it another way would put all of its items away.
+  claim if asked is none and (old @house).find_floor(name) is some(at) {
+    @house.floors.get(at)?.split == (old @house).floors[at].split
+  }
+
+  claim builds_afresh(old @house.items, @house.items)
   claim @house.find_floor(name) is some(at)
     and is_loaded(old @house, @house, at, material.cut(contents, @house.floors[at].split))
 

@@ -53,6 +53,13 @@ pub spec fn keeps_every_item(before: Items, after: Items) -> Bool {
   every landmark, item in before { after.get(landmark) == item }
 }
 
+// An item that has just been built has no reminder or reviews, so it's on the next walk.
+pub spec fn builds_afresh(before: Items, after: Items) -> Bool {
+  every landmark, item in after {
+    before.has(landmark) or (item.schedule is none and item.reminder == "")
+  }
+}
+
 // Walking `route` gives just these lines, in order, each at a different landmark.
 pub spec fn spells_out(items: Items, floor: Size, route: [Landmark], lines: [Line]) -> Bool {
   route.size == lines.size
@@ -132,7 +139,7 @@ pub fn furnish(
 ) -> List<Landmark> {
   proved require is_route(route, items, floor) and is_full(full, items, floor)
 
-  claim keeps_every_item(old items, items)
+  claim keeps_every_item(old items, items) and builds_afresh(old items, items)
   claim spells_out(items, floor, result, lines)
   claim reuses_landmarks(old items, floor, result, lines)
   claim every landmark, _ in items { (old items).has(landmark) or result.has(landmark) }
@@ -153,7 +160,7 @@ pub fn furnish(
   next = next_found(found)
   var built = List<Landmark>(), unbuilt: Room = 0
   for at, line in lines {
-    invariant keeps_every_item(old items, items)
+    invariant keeps_every_item(old items, items) and builds_afresh(old items, items)
     invariant spells_out(items, floor, built, lines[..at])
     invariant every done in 0..at { found[done] == built[done] or found[done] is none }
     invariant every done in 0..at { found[done] is not none or not (old items).has(built[done]) }

@@ -115,6 +115,7 @@ spec fn replaces_nothing(house: House, floor: Floor, lines: [Line]) -> Bool {
 pub fn apply(edit house: House, name: Str, lines: [Line]) -> Size {
   claim at_most_corrects(old house, house, name, lines)
   claim house.seed == (old house).seed and house.floors == (old house).floors
+  claim every landmark, _ in house.items { (old house).items.has(landmark) }
   claim if (old house).find_floor(name) is some(at)
       and replaces_nothing(old house, (old house).floors[at], lines) {
     identical(house, old house)
@@ -126,6 +127,7 @@ pub fn apply(edit house: House, name: Str, lines: [Line]) -> Size {
   prove not replaces_nothing(house, house.floors[floor], lines) by { prove fixes.has(fixes[0]) }
   for fix in fixes {
     invariant at_most_corrects(old house, house, name, lines)
+    invariant every landmark, _ in house.items { (old house).items.has(landmark) }
     invariant house.seed == (old house).seed and house.floors == (old house).floors
 
     house.correct(fix.landmark, fix.text)

@@ -1,6 +1,6 @@
 // The house: a floor for each list, and an item at each landmark.
 import json { Json }
-import ./building { keeps_every_item, reuses_landmarks, spells_out }
+import ./building { builds_afresh, keeps_every_item, reuses_landmarks, spells_out }
 import ./excerpts { is_excerpt }
 import ./full_route
 import ./item { Item, Items, texts_at, wording }
@@ -86,6 +86,7 @@ pub fn House.load(edit self, name: Str, lines: [Line], split: Split = :lines) ->
   claim result < @floors.size and @floors[result].name == name and not @floors[result].is_closed
   claim @floors[result].split == split
   claim spells_out(@items, result, @floors[result].route, lines)
+  claim builds_afresh(old @items, @items)
 
   // Nothing that was there is moved, changed or lost.
   claim @seed == old @seed and keeps_every_item(old @items, @items)

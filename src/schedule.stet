@@ -15,7 +15,11 @@ pub type Answer = remembered | missed
 pub data Schedule { due: Int, streak: Streak = 0, was_missed: Bool = false }
 
 // An item that has just been placed can be tried at once.
-pub fn Schedule.new(today: Day) -> Schedule { Schedule { due: today } }
+pub fn Schedule.new(today: Day) -> Schedule {
+  claim result.due <= today
+
+  Schedule { due: today }
+}
 
 pub fn Schedule.is_due(self, today: Day) -> Bool { @due <= today }
 
