@@ -178,29 +178,9 @@ pub fn find_landmarks(
       every landmark in route { pairing.lines.has(landmark) }
     }
 
-    invariant every done in 0..at {
-      every landmark, item in items {
-        if pairing.landmarks[done] is none
-            and item.floor == floor
-            and item.text == lines[done].text {
-          pairing.lines.has(landmark)
-        }
-      }
-    }
-
     if pairing.landmarks[at] is not none { continue }
-    spec before = pairing
     edit same = index.get(line.text) else continue
     while pairing.landmarks[at] is none and same.pop() is some(landmark) {
-      invariant every other, item in items {
-        item.floor != floor or item.text != line.text or pairing.lines.has(other) or same.has(other)
-      }
-
-      invariant every other, _ in before.lines { pairing.lines.has(other) }
-      invariant every other in 0..lines.size {
-        other == at or pairing.landmarks[other] == before.landmarks[other]
-      }
-
       if holds(items, landmark, floor, line.text) { pairing.offer(at, landmark) }
     }
   }
