@@ -74,3 +74,8 @@ test "numbering the rows of a text changes none of its items" (
 
   expect texts_of(cut(numbered, split)) == texts_of(cut(plain, split))
 }
+
+test "a line that has only invisible characters isn't an item" {
+  expect cut("a\n\n{each("\u{200d}", "\u{200b} \u{200b}")}\n\nb", each(Split.all))
+    == [Line { text: "a" }, Line { text: "b" }]
+}
