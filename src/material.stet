@@ -80,8 +80,11 @@ fn cut_sentences(text: Str) -> List<Line> {
 // Spacing and the way that accents are encoded can't be seen, so they don't tell items apart.
 pub fn cut(contents: Str, split: Split = :lines) -> List<Line> {
   text = unicode.nfc(contents.replace("\u{feff}", "").replace("\r\n", "\n").replace("\r", "\n"))
-  match split {
+  lines = match split {
     :lines => cut_lines(text)
     :sentences => cut_sentences(text)
   }
+
+  // A zero-width character isn't a space, but alone it's nothing to learn either.
+  lines.filter(line => not line.text.is_blank())
 }
