@@ -31,19 +31,19 @@ Each list has a floor, named after its file. To change a list, edit its file and
 | Where | Keys |
 |-|-|
 | Outside | Enter starts today's walk. ↑ and ↓ choose a list, `p` practices all of it, and `x` removes it |
-| At a new item | Enter writes a reminder, and Space goes on without one |
-| At a hidden item | Space reveals it. `h` shows your reminder, and then the first letters |
+| At a new item | Enter writes a reminder, and Space goes on without one. ← and → move without placing it |
+| At a hidden item | Space reveals it. `h` shows your reminder, and then the first letters. ← and → move without answering |
 | Once it's revealed | `y` if you had it, and `n` if you missed it. Enter changes the reminder |
-| On a walk | ← and → move without answering, ↑ and ↓ scroll a long item, and Esc goes outside |
+| On a walk | ↑ and ↓ scroll a long item, and Esc goes outside |
 
 `q` quits. Each recall in a row earns an item a longer rest: 1, 2, 4, 7, 14, 30, 60, 120, 240 and then 365 days. A missed item stays due, and starts again from 1.
 
 ## What's proved
 The proofs are about what the screen and the command line call, from the lines that were cut from a file to the house in memory. Each covers the calls that return, so none rules out a panic.
 
-- **Nothing moves.** No item is ever lost, or moved to another landmark or list. Loading a list leaves other lists alone, and changes no item's text, reminder or reviews, apart from the corrections below. Each line gets a different landmark, and gets a new one only if no item of that list with the same text is left over. Removing a list changes no item.
-- **Repeated lines keep their landmarks.** If you only remove lines, the rest stay at their landmarks, in their order. If you only add lines, no item is put away. However you cut down a list from its first version, and however often, loading that version again gives every line its first landmark. For any other edit, which copy of a repeated line gets which of its landmarks is only tested. That includes putting back just some of the lines, and the order of the copies after you add lines.
-- **Corrections are confined.** A correction changes only an item of the list that's being loaded, whose text has left that list. The item keeps its landmark and reminder, takes the text of a line that's new there, and starts its reviews again. Only adding or only removing lines corrects nothing. Telling a typo from a new line is only tested, and so is that the corrected item stays on the walk.
+- **Nothing moves.** No landmark is ever emptied, or given to another list. Loading a list leaves other lists alone, and changes no item's text, reminder or reviews, apart from the corrections below. Each line gets a different landmark, and gets a new one only if no item of that list with the same text is left over. A new item has no reminder or reviews, so it's on your next walk. A list is cut up as it was before, unless you ask otherwise. Removing a list changes no item.
+- **Repeated lines keep their order.** If you only remove lines, the rest are at landmarks that the list already passed, in the same order. If you only add lines, no item is put away. However you cut down a list from its first version, and however often, loading that version again gives every line its first landmark. Otherwise, which copy of a repeated line gets which of its landmarks is only tested. That includes which copies a cut leaves, putting back just some of the lines, and the order of the copies after you add lines.
+- **Corrections are confined.** A correction changes only an item of the list that's being loaded, whose text has left that list. The item keeps its landmark and reminder, takes the text of a line that's new there, and starts its reviews again. Its old text isn't kept. Only adding or only removing lines corrects nothing. Telling a typo from a new line is only tested, and so is that the corrected item stays on the walk.
 - **The walk is complete and in order.** Today's walk has every item that's new or due, once, has no others, and takes each list in its order. If you place or answer each item, you stop at each of those in turn, whatever your answers are. Skipping or going back moves you by just one stop.
 - **An answer goes to the item that you revealed,** and changes nothing else. Placing an item and writing a reminder also change just the item at your stop.
 - **A placed item is hidden** on its card until you reveal it at that stop. Before that, the card has only the hints that you ask for. That the screen shows this card and no more, and what an outline leaves out, are only tested.
@@ -64,4 +64,4 @@ The program is proved never to build a house with one of those three faults. The
 - The screens and keys. A plain model follows generated keys, and checks which stop is on the screen and which item each key changed.
 - Cutting text into items, and the local date.
 - Saving, which is tried with signals, kills, power cuts and a failing disk.
-- Speed. A script runs the built program on lists of 50,000 lines.
+- Speed. A script runs the built program on lists of 50,000 lines and more, including very repetitive ones.
