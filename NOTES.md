@@ -1,14 +1,8 @@
 # Notes
 
 ## Open questions
-- **Which copy of a repeated line is it, when the text doesn't say?** Two rules can conflict. Say that `A R B R` is cut to `B R`, then to `R`, and then becomes `A R B`. Adding lines mustn't move that R, so it keeps the second refrain's landmark, though it's now where the first one was. If the whole list then comes back, each refrain returns to its own landmark, although that too only adds lines. Adding lines changes the order of the copies only when, as there, that puts every line back where it belongs. The numbers of lines that are put away aren't saved, so the whole list wins over those too: if `1914. War` is removed from before `1939. War`, and `1950. War` is added on a later load, that reads as the whole list again, and 1939 moves to 1914's landmark. The alternative is that adding never moves a copy, and a whole list may come back with two copies swapped.
-- **Should a nearly equal line be taken for a correction?** It is, so that mending a typo keeps the landmark. But replacing `Henry VII` with `Henry VIII` looks just the same. Henry VIII gets the landmark and the reminder, and if Henry VII is added again, he's a new item somewhere else. The alternatives are to ask her, or to make every changed line a new item.
-- **Should a speech be cut differently where she already has items?** It's cut by its text alone. So adding a sentence after one that ends in `plan B.`, or adding one that starts with `iPhones`, joins the two as a new item, and puts the old one away. A blank line between them brings it back. The alternative is to cut wherever a saved item ends, so that the same file could be cut differently in two houses.
+- **Should the return of the whole list win over a line's number?** It does, since the numbers of lines that are put away aren't saved. If `1914. War` is removed from before `1939. War`, and `1950. War` is added on a later load, 1939 moves to 1914's landmark.
 - **Are `french/week1.txt` and `spanish/week1.txt` one list?** They are, so that a file can be moved. Loading the second puts away all of the first, until that's loaded again. The alternative is to refuse, or ask, when a list would keep none of its lines.
-- **Should a saved house have a checksum?** It has none, so that it can be mended by hand, and a changed letter or date isn't noticed. A house that breaks a rule is refused without saying which.
-- **How does she show that she recalled an item?** The spec says that keys are read singly, so she says the item to herself, reveals it, and answers yes or no. Nothing checks her word for it.
-- **Which lists are ordered?** All of them. A list of loose facts is walked in the order of its file too.
-- **Does a shut door stop her?** No, since the walk has to visit every due item. A door shows that its room is known, and she goes round one that stays shut.
 
 ## Rules that must always hold
 1. Adding or removing material never moves one of my items from its landmark, or loses its reminder. When a list that I cut down is whole again, each copy of a repeated line has its own landmark back.
@@ -22,17 +16,22 @@
 ## Other rules
 - A list is known by its file's name, without the folder or the extension. Another file with that name updates the same list.
 - Blank lines and spacing are ignored, and so is a line with only zero-width characters. A bullet or a number such as `3.` is shown with its item but isn't part of it, so renumbering moves nothing. In a speech, that goes only for a number with a full stop that opens a row and would otherwise be a sentence by itself.
-- `--split` is remembered for each list. A sentence ends at a blank line, or at . ! ? or … before a space, unless a small letter follows or it's an initial or a title such as "Dr.".
+- `--split` is remembered for each list. A sentence ends at a blank line, or at . ! ? or … before a space, unless a small letter follows or it's an initial or a title such as "Dr.". A speech is cut by its text alone, whatever items it already has.
 - A file that's empty or isn't UTF-8 is refused, and then none of the files is loaded.
 - Nothing is ever deleted, apart from a corrected line's old text and reviews. A removed line or list is put away, and has its landmarks, reminders and reviews if it comes back. A line that's moved to another list is a new item there.
 - A copy of a repeated line that stays is known by its number, unless the edit renumbers any line. Otherwise it's known by the unchanged lines before it, or else by those after it. If the text doesn't say which copies were removed, the earliest stay. A copy that comes back is known by where it was in the list, and then by the last line before it that isn't repeated. So swapping one verse for another that was put away swaps their refrains too, unless the refrain keeps its number.
+- For copies without numbers, the return of the whole list wins over the rule that adding moves nothing. Say that `A R B R` is cut to `B R`, then to `R`, and then becomes `A R B`. That R keeps the second refrain's landmark, until the whole list comes back and each refrain returns to its own.
 - A house that was saved before those places were recorded goes by the order of its landmarks. Copies that had already traded landmarks stay as they are. Once a house has been saved again, an older build refuses it.
 - A line that replaces a nearly equal one is a correction: at most one character in ten differs, or one in a line of four or more. It keeps the landmark and the reminder, but its reviews start again. Any larger edit makes a new item. It isn't a correction if the old text is still in the list, or if the list has ever had the new text.
 - A room starts with four landmarks and has space for eight. An added line goes between its neighbors if there's space, and otherwise in a new room. The walk follows the list, so it may then leave a room and come back.
+- Every list is ordered, so a list of loose facts is walked in the order of its file too.
+- She grades herself. Nothing checks her word that she recalled an item.
+- A shut door doesn't stop her. She goes round it.
 - Today's walk takes the lists in the order that they were first loaded, and includes new items. An item that has just been placed is due at once.
 - An item that's skipped, or revealed and not answered, keeps its date. A hint costs nothing.
 - Recalling an item before it's due changes nothing, but missing it counts.
 - A room has a film of dust after a miss or when an item is a day overdue, thick dust at 4 days, and cobwebs at 14.
 - The notice of what was loaded stays until she chooses a list or starts a walk.
 - A day begins at local midnight.
+- A saved house has no checksum, so that it can be mended by hand.
 - A house can be open in only one window. A change is saved a moment after it's made. If that fails, the screen says so and it's tried again, and if the last try fails the program exits with 1.

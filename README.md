@@ -38,6 +38,10 @@ Each list has a floor, named after its file. To change a list, edit its file and
 
 `q` quits. Each recall in a row earns an item a longer rest: 1, 2, 4, 7, 14, 30, 60, 120, 240 and then 365 days. A missed item stays due, and starts again from 1.
 
+## Editing a list
+- A nearly equal line counts as a correction, and takes the old line's landmark and reminder. That includes replacing `Henry VII` with `Henry VIII`. To avoid it, remove the one and add the other in separate loads.
+- In a speech, a sentence that's added after `plan B.` joins it, since `B.` reads as an initial. The two become a new item, and the old one is put away. A blank line between them brings it back.
+
 ## What's proved
 The proofs are about what the screen and the command line call, from the lines that were cut from a file to the house in memory. Each covers the calls that return, so none rules out a panic.
 

@@ -263,3 +263,32 @@ test "a line can be added after the last landmark that a house can have" with sc
     quit(open("b.txt", "b: 1 added, 1 kept"))
   })
 }
+
+test "Henry VIII doesn't correct Henry VII if he's added in a separate load" with scenarios {
+  on_machine(() => {
+    for (monarchs, notice) in [
+      ("Richard III\nHenry VII", "2 added."),
+      ("Richard III", "0 added, 1 kept, 1 put away."),
+      ("Richard III\nHenry VIII", "1 added, 1 kept, 0 put away."),
+    ] {
+      write_file("kings.txt", monarchs)
+      quit(open("kings.txt", notice))
+    }
+
+    expect saved_house().items[3].text == "Henry VII"
+  })
+}
+
+test "a blank line brings back a sentence that a new one has joined" with scenarios {
+  on_machine(() => {
+    for (speech, route) in [
+      ("Listen. We need plan B.", "[1, 3]"),
+      ("Listen. We need plan B. It's ready.", "[1, 5]"),
+      ("Listen. We need plan B.\n\nIt's ready.", "[1, 3, 7]"),
+    ] {
+      write_file("speech.txt", speech)
+      quit(open("--split sentences speech.txt", "speech: "))
+      expect "{saved_house().floors[0].route}" == route
+    }
+  })
+}
