@@ -292,3 +292,23 @@ test "a blank line brings back a sentence that a new one has joined" with scenar
     }
   })
 }
+
+const french = "le chat\nle chien\nla maison\n"
+const spanish = "el gato\nel perro\nla casa\n"
+
+test "another file with a list's name is refused, and none of the files is loaded" with scenarios {
+  on_machine(() => {
+    write_file("french/week1.txt", french)
+    write_file("spanish/week1.txt", spanish)
+    quit(open("french/week1.txt", "3 new"))
+    before = read_file(saved_path)
+    for words in ["called week1", "Rename the file to keep both", "remove the list with x first"] {
+      expect_refusal("lists/planets.txt spanish/week1.txt", words)
+      expect read_file(saved_path) == before
+    }
+
+    write_file("spanish/spanish1.txt", spanish)
+    quit(open("spanish/spanish1.txt", "6 new"))
+    expect saved_house().floors.map(floor => floor.name) == ["week1", "spanish1"]
+  })
+}
