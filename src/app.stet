@@ -59,6 +59,13 @@ spec fn is_loaded(before: House, after: House, at: Size, lines: [Line]) -> Bool 
     and every other, was in before.floors { other == at or after.floors.get(other) == was }
 }
 
+// She hasn't removed the list on floor `at`, and isn't asking to cut it another way.
+spec fn means_to_keep(house: House, at: Size, asked: Split?) -> Bool {
+  house.floors.get(at) is some(floor)
+    and not floor.is_closed
+    and (asked is none or asked == floor.split)
+}
+
 // Unless she asks otherwise, a list is cut up as it was the last time.
 pub fn App.load(edit self, name: Str, contents: Str, asked: Split? = none) {
   claim @house.find_floor(name) == ((old @house).find_floor(name) else (old @house).floors.size)
@@ -69,6 +76,11 @@ pub fn App.load(edit self, name: Str, contents: Str, asked: Split? = none) {
   // Cutting it another way would put all of its items away.
   claim if asked is none and (old @house).find_floor(name) is some(at) {
     @house.floors.get(at)?.split == (old @house).floors[at].split
+  }
+
+  // One list never pushes out another: her walk still passes an item that the list has had.
+  claim if (old @house).find_floor(name) is some(at) and means_to_keep(old @house, at, asked) {
+    any landmark in @house.floors[at].route { (old @house).items.has(landmark) }
   }
 
   claim builds_afresh(old @house.items, @house.items)
