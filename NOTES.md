@@ -2,7 +2,6 @@
 
 ## Open questions
 - **Should the return of the whole list win over a line's number?** It does, since the numbers of lines that are put away aren't saved. If `1914. War` is removed from before `1939. War`, and `1950. War` is added on a later load, 1939 moves to 1914's landmark.
-- **Are `french/week1.txt` and `spanish/week1.txt` one list?** They are, so that a file can be moved. Loading the second puts away all of the first, until that's loaded again. The alternative is to refuse, or ask, when a list would keep none of its lines.
 
 ## Rules that must always hold
 1. Adding or removing material never moves one of my items from its landmark, or loses its reminder. When a list that I cut down is whole again, each copy of a repeated line has its own landmark back.
@@ -12,9 +11,11 @@
 5. Once I've placed an item, it stays hidden until I've had my try at recalling it.
 6. A room's door is open just when I've recalled all that was due there.
 7. My house is still there next time, whatever stopped the program. If it's been damaged so that it isn't a possible house, it's refused and left as it is.
+8. A load that's refused leaves my house exactly as it was.
+9. However I cut a list down, loading its first version again is accepted, and gives every line its first landmark.
 
 ## Other rules
-- A list is known by its file's name, without the folder or the extension. Another file with that name updates the same list.
+- A list is known by its file's name, without the folder or the extension. Another file with that name updates the same list if one of its lines is an item that the list has ever had, or corrects one. Otherwise it's refused, unless she has removed the list or `--split` asks for a different cut. Only a line that's in the list now can be corrected, so one that's just like a put-away line isn't enough.
 - Blank lines and spacing are ignored, and so is a line with only zero-width characters. A bullet or a number such as `3.` is shown with its item but isn't part of it, so renumbering moves nothing. In a speech, that goes only for a number with a full stop that opens a row and would otherwise be a sentence by itself.
 - `--split` is remembered for each list. A sentence ends at a blank line, or at . ! ? or … before a space, unless a small letter follows or it's an initial or a title such as "Dr.". A speech is cut by its text alone, whatever items it already has.
 - A file that's empty or isn't UTF-8 is refused, and then none of the files is loaded.

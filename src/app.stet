@@ -5,6 +5,7 @@ part promises
 import ./building { builds_afresh, reuses_landmarks, spells_out }
 import ./corrections { at_most_corrects }
 import ./excerpts { is_excerpt }
+import ./full_route
 import ./house { Floor, House, changes_only, keeps_places, leaves_the_rest, restores_copies }
 import ./item { Item, wording }
 import ./landmarks { room_of }
@@ -66,10 +67,25 @@ spec fn means_to_keep(house: House, at: Size, asked: Split?) -> Bool {
     and (asked is none or asked == floor.split)
 }
 
+// A file has the name of a list in the house, but nothing in common with it.
+pub data NameTaken { name: Text }
+
 // Unless she asks otherwise, a list is cut up as it was the last time.
 pub fn App.load(edit self, name: Str, contents: Str, asked: Split? = none) {
-  claim @house.find_floor(name) == ((old @house).find_floor(name) else (old @house).floors.size)
-  claim if asked is some(split) {
+  claim if fails { identical(self, old self) }
+
+  // One shared line is enough to make it the same list.
+  claim if fails {
+    (old @house).find_floor(name) is some(at)
+      and means_to_keep(old @house, at, asked)
+      and not (old @house).has_had_any(at, material.cut(contents, (old @house).floors[at].split))
+  }
+
+  claim if succeeds {
+    @house.find_floor(name) == ((old @house).find_floor(name) else (old @house).floors.size)
+  }
+
+  claim if succeeds and asked is some(split) {
     @house.find_floor(name) is some(at) and @house.floors[at].split == split
   }
 
@@ -79,21 +95,36 @@ pub fn App.load(edit self, name: Str, contents: Str, asked: Split? = none) {
   }
 
   // One list never pushes out another: her walk still passes an item that the list has had.
-  claim if (old @house).find_floor(name) is some(at) and means_to_keep(old @house, at, asked) {
+  claim if succeeds
+      and (old @house).find_floor(name) is some(at)
+      and means_to_keep(old @house, at, asked) {
     any landmark in @house.floors[at].route { (old @house).items.has(landmark) }
   }
 
   claim builds_afresh(old @house.items, @house.items)
-  claim @house.find_floor(name) is some(at)
-    and is_loaded(old @house, @house, at, material.cut(contents, @house.floors[at].split))
+  claim if succeeds {
+    @house.find_floor(name) is some(at)
+      and is_loaded(old @house, @house, at, material.cut(contents, @house.floors[at].split))
+  }
 
-  @tour = none  // Its stops would be lines of the old list.
   existing = @house.find_floor(name).map(at => copy @house.floors[at])
   split = asked else existing?.split else :lines
   lines = material.cut(contents, split)
   before = Set.of(existing?.route else [])
   corrected = corrections.apply(edit @house, name, lines)
+  if corrected == 0 and @house.is_name_taken(name, lines, split) { fail NameTaken { name } }
+
+  @tour = none  // Its stops would be lines of the old list.
+  spec mended = @house
   floor = @house.load(name, lines, split)
+  prove reuses_landmarks((old @house).items, floor, @house.floors[floor].route, lines)
+  prove if means_to_keep(old @house, floor, asked) {
+    any landmark in @house.floors[floor].route { (old @house).items.has(landmark) }
+  } by {
+    prove mended.has_had_any(floor, lines)
+    prove any landmark in @house.floors[floor].route { mended.items.has(landmark) }
+  }
+
   @is_saved = false
   kept = @house.floors[floor].route.count(landmark => before.has(landmark))
   @notice.add("{name}: {lines.size - kept} added")

@@ -114,6 +114,12 @@ spec fn replaces_nothing(house: House, floor: Floor, lines: [Line]) -> Bool {
 // Mends the typos in the list that has this name, and returns how many there were.
 pub fn apply(edit house: House, name: Str, lines: [Line]) -> Size {
   claim at_most_corrects(old house, house, name, lines)
+  claim if result == 0 {
+    identical(house, old house)
+  } else {
+    house.find_floor(name) is some(at) and house.has_had_any(at, lines)
+  }
+
   claim house.seed == (old house).seed and house.floors == (old house).floors
   claim every landmark, _ in house.items { (old house).items.has(landmark) }
   claim if (old house).find_floor(name) is some(at)

@@ -60,6 +60,28 @@ pub fn House.find_floor(self, name: Str) -> Size? {
   @floors.find_where(floor => floor.name == name)
 }
 
+// One of the lines is an item of this floor, even if it's put away.
+pub spec fn House.has_had_any(self, floor: Size, lines: [Line]) -> Bool {
+  any _, item in @items {
+    item.floor == floor and any line in lines { line.text == item.text }
+  }
+}
+
+// The name is that of another list, which she hasn't removed. Cutting a list in a new way may
+// change every line, so that doesn't make it another.
+pub fn House.is_name_taken(self, name: Str, lines: [Line], split: Split) -> Bool {
+  claim result
+    == (@find_floor(name) is some(at)
+      and not @floors[at].is_closed
+      and @floors[at].split == split
+      and not @has_had_any(at, lines))
+
+  at = @find_floor(name) else return false
+  if @floors[at].is_closed or @floors[at].split != split { return false }
+  texts = Set.of(texts_of(lines))
+  not @items.any((_, item) => item.floor == at and texts.has(item.text))
+}
+
 // A list's full route is the one that it's first given. Leaving lines out doesn't change that, and
 // putting them all back returns to it.
 pub spec fn restores_copies(before: House, after: House, at: Size, lines: [Line]) -> Bool {

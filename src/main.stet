@@ -9,7 +9,7 @@ import system
 import terminal
 import zone
 import extra/term_ui as ui
-import ./app { App }
+import ./app { App, NameTaken }
 import ./house { House }
 import ./landmarks { Seed }
 import ./material { Split }
@@ -113,6 +113,10 @@ fn run_on_screen(edit state: State, folder: Path, local: zone.Zone) -> ui.Ending
 }
 
 fn run(options: Options) -> ui.Ending {
+  // If any file is refused, nothing is saved.
+  claim before storage.save(_, _) { App.load never failed }
+  claim before App.load(_, _, _, _) { storage.save never called }
+
   local = zone.local(system.time_zone())
   lists = read_lists(options.files)
   folder = options.house?.path() else storage.usual_folder()
@@ -140,6 +144,7 @@ fn main() -> u8 {
   ending = run(options) catch e {
     message: LogLine = match e {
       Failure(failure) => failure.message
+      NameTaken(taken) => "you already have a list called {taken.name}, and this file has none of its lines, so nothing was loaded. Rename the file to keep both, or remove the list with x first to replace it."
       storage.Damaged(damaged) =>
         "house.json can't be read, and was left as it is: {damaged.problem}"
       io.Error(problem) => "{problem}"

@@ -312,3 +312,51 @@ test "another file with a list's name is refused, and none of the files is loade
     expect saved_house().floors.map(floor => floor.name) == ["week1", "spanish1"]
   })
 }
+
+test "a list that's removed can be replaced, and can come back" with scenarios {
+  on_machine(() => {
+    write_file("french/week1.txt", french)
+    write_file("spanish/week1.txt", spanish)
+    program = open("french/week1.txt", "3 new")
+    press(program, "\r\rwhiskers\r  ", "3 placed")
+    press(program, "xy", "The house is empty")
+    quit(program)
+
+    quit(open("spanish/week1.txt", "0 to recall, 3 new"))
+    expect saved_house().floors.size == 1
+    quit(open("french/week1.txt", "3 to recall, 0 new"))
+    expect saved_house().floors[0].route == [1, 3, 5]
+    expect saved_house().items[1].text == "le chat"
+      and saved_house().items[1].reminder == "whiskers"
+  })
+}
+
+test "a correction is enough to make it the same list" with scenarios {
+  on_machine(() => {
+    write_file("week1.txt", "le caht noir et blanc")
+    quit(open("week1.txt", "1 added"))
+    write_file("week1.txt", "le chat noir et blanc")
+    quit(open("week1.txt", "1 corrected"))
+    expect saved_house().floors[0].route == [1]
+
+    // Neither a line of another list nor its correction counts for this one.
+    quit(open("lists/planets.txt", "2 added"))
+    before = read_file(saved_path)
+    write_file("lists/planets.txt", "Mercury\nVenus!\n")
+    write_file("week1.txt", each("el gato", "Mercury"))
+    expect_refusal("lists/planets.txt week1.txt", "called week1")
+    expect read_file(saved_path) == before
+  })
+}
+
+test "a list can be cut another way, though that changes every line" with scenarios {
+  on_machine(() => {
+    write_file("speech.txt", "We tried hard. We\nfailed. We go on.")
+    quit(open("speech.txt", "2 added"))
+    quit(open("--split sentences speech.txt", "3 added, 0 kept, 2 put away"))
+
+    write_file("speech.txt", "Welcome.")
+    expect_refusal("--split sentences speech.txt", "called speech")
+    expect_refusal("speech.txt", "called speech")
+  })
+}

@@ -1,8 +1,19 @@
 // Rules about many steps in a row. Nothing calls these functions, which are here to be proved.
 part of app
 
-// However a new list is cut down, and however often, every line has its first landmark when the
-// whole list is loaded again. That includes each copy of a repeated line.
+proof fn has_had_a_cut(house: House, at: Size, whole: [landmarks.Landmark], lines: [Line]) {
+  require full_route.is_route(whole, house.items, at)
+  require is_excerpt(texts_of(lines), wording(house.items, whole))
+
+  claim lines.is_empty() or house.has_had_any(at, lines)
+
+  if not lines.is_empty() {
+    prove any landmark in whole { house.items.get(landmark)?.text == lines[0].text }
+  }
+}
+
+// However a new list is cut down, and however often, the whole list is accepted when it's loaded
+// again, and every line has its first landmark. That includes each copy of a repeated line.
 pub fn whole_list_comes_back(
   edit app: App,
   name: Str,
@@ -17,7 +28,7 @@ pub fn whole_list_comes_back(
 
   proved require not material.cut(whole, split).is_empty()
 
-  claim result
+  claim succeeds and result
 
   lines = material.cut(whole, split)
   at = app.house.floors.size
@@ -31,12 +42,18 @@ pub fn whole_list_comes_back(
     prove wording(app.house.items, first) == texts_of(lines)
     prove is_excerpt(texts_of(material.cut(cut, split)), wording(app.house.items, first))
     spec before = app.house
-    app.load(name, cut, split)
+    proof has_had_a_cut(before, at, first, material.cut(cut, split))
+    app.load(name, cut, split) catch _ {
+      if material.cut(cut, split).is_empty() { continue }
+      return false
+    }
+
     prove restores_copies(before, app.house, at, material.cut(cut, split))
   }
 
   prove wording(app.house.items, first) == texts_of(lines)
   proof excerpts.is_its_own_excerpt(texts_of(lines))
+  proof has_had_a_cut(app.house, at, first, lines)
   app.load(name, whole, split)
   app.house.floors[at].route == first
 }

@@ -219,13 +219,21 @@ table Monarch | text: Str {
   anne        | "Anne"
 }
 
+// If the new version has nothing in common with the list, she removes the list first.
+fn App.replace(edit self, name: Str, contents: Str) {
+  @load(name, contents) catch _ {
+    @remove_list(@house.find_floor(name) else panic("a new list was refused"))
+    @load(name, contents)
+  }
+}
+
 test "however alike the lines are, one that stays in the list keeps its item" (
   versions: List<List<Monarch>>,
 ) {
   var app = App.new(House.new(7)), previous = Map<Text, Size>()
   for version in versions {
     texts = Set.of(version.map(monarch => "{monarch.text}")).keys()
-    app.load("monarchs", texts.join("\n"))
+    app.replace("monarchs", texts.join("\n"))
     route = app.house.floors[0].route
     expect route.map(landmark => app.house.items[landmark].text) == texts
     current = Map.of(route, landmark => (app.house.items[landmark].text, landmark))
@@ -325,7 +333,7 @@ test "the screen shows each stop in turn, and her keys change just the item that
 }
 
 fn App.load_monarchs(edit self, name: Str, monarchs: [Monarch]) -> List<Landmark> {
-  @load(name, monarchs.map(monarch => monarch.text).join("\n"))
+  @replace(name, monarchs.map(monarch => monarch.text).join("\n"))
   floor = @house.find_floor(name) else panic("it was just loaded")
   @house.floors[floor].route
 }

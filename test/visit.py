@@ -63,6 +63,26 @@ def saved_items():
         return dict(json.load(file)["items"])
 
 
+def refusal(*arguments):
+    outcome = subprocess.run(
+        [os.environ["PROGRAM"], *arguments],
+        env={"HOME": os.getcwd()},
+        stdin=subprocess.DEVNULL,
+        capture_output=True,
+        text=True,
+        timeout=60,
+    )
+    assert outcome.returncode == 1
+    return outcome.stderr
+
+
+def remove_top_list(*arguments):
+    visit = Visit(*arguments)
+    visit.press("", "Today's walk")
+    visit.press("\x1b[Axy", "is put away")
+    visit.quit()
+
+
 def write_list(name, lines):
     with open(name, "w") as file:
         file.write("\n".join(lines))
@@ -96,6 +116,9 @@ for lines, notice in [
 ]:
     started = time.monotonic()
     write_list("long.txt", lines)
+    if lines[0] not in facts:
+        assert "a list called long" in refusal("long.txt")
+        remove_top_list()
     visit = Visit("long.txt")
     visit.press("", notice)
     visit.press("p", "Something new")
@@ -144,5 +167,7 @@ for shape, lines in {
     started = time.monotonic()
     respelled = [f"{line}!" for line in lines]
     for version in [lines, lines * 2, lines[::3], sorted(lines), respelled, lines * 2]:
+        if version is respelled:
+            remove_top_list("--house", shape)  # Otherwise the digits would be another list.
         load_in_time(shape, version)
     print(f"{shape}: {time.monotonic() - started:.1f} s")
