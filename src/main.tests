@@ -360,3 +360,26 @@ test "a list can be cut another way, though that changes every line" with scenar
     expect_refusal("speech.txt", "called speech")
   })
 }
+
+test "a dated line keeps its landmark when one date is removed and another is added"
+    with scenarios {
+  on_machine(() => {
+    write_file("wars.txt", "1914. War begins\n1939. War begins")
+    program = open("wars.txt", "2 new")
+    press(program, "\r\rtrenches\r\rPoland\r", "2 placed")
+    press(program, "\r n y", "1 recalled, 1 missed")
+    quit(program)
+    poland = saved_house().items[3]
+    expect poland.reminder == "Poland" and poland.schedule != saved_house().items[1].schedule
+
+    for (wars, route) in [
+      ("1939. War begins", "[3]"),
+      ("1939. War begins\n1950. War begins", "[3, 1]"),
+      ("1939. War begins\n1950. War begins", "[3, 1]"),
+    ] {
+      write_file("wars.txt", wars)
+      quit(open("wars.txt", "wars: "))
+      expect "{saved_house().floors[0].route}" == route and saved_house().items[3] == poland
+    }
+  })
+}
