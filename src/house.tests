@@ -292,3 +292,121 @@ test "numbers that only count the lines don't decide which copy is which" (
     expect numbered.date(timeline(counted)) == plain.sing(spelled(version))
   }
 }
+
+// There are few texts and numbers, so lines often share them. A number of 0 stands for a bullet.
+type Event = war | peace
+type Number = Int where 0 <= it <= 4
+data Entry { number: Int, event: Event }
+
+type Edit =
+  | add(at: u8, Number, Event)
+  | remove(at: u8)
+  | move(from: u8, to: u8)
+  | renumber(at: u8, Number)
+  | go_back(to: u8)
+
+// Each load follows some edits.
+type Loads = List<(Edit, Edit?)>
+
+// A list and its house, with what the rules need to know of its past.
+type Chronicle {
+  house: House,
+  versions: List<List<Entry>> = [[]],
+  route: List<Landmark> = [],
+  last_whole: (List<Entry>, List<Landmark>) = ([], []),
+}
+
+fn Chronicle.entries(self) -> List<Entry> { @versions[@versions.size - 1] }
+
+fn Chronicle.load(edit self, entries: [Entry]) {
+  // The way that a number or a bullet is written changes with every load, and doesn't matter.
+  (bullet, stop) = if @versions.size % 2 == 0 { ("-", ".") } else { ("*", ")") }
+  lines = entries.map(entry => Line {
+    text: entry.event.name,
+    label: if entry.number == 0 { bullet } else { "{entry.number}{stop}" },
+  })
+
+  floor = @house.load("history", lines)
+  @route = @house.floors[floor].route
+  @versions.push(copy entries)
+  if @route.size == @house.items.size { @last_whole = (copy entries, @route) }
+}
+
+fn Chronicle.edited(self, edits: (Edit, Edit?)) -> List<Entry> {
+  var entries = @entries()
+  for change in [some(edits.0), edits.1].filter_map(change => change) {
+    size = entries.size
+    match change {
+      :add(at, number, event) => entries.insert(at % (size + 1), Entry { number, event })
+      :remove(at) => if size > 0 { _ = entries.remove(at % size) }
+      :move(from, to) => if size > 0 {
+        moved = entries.remove(from % size)
+        entries.insert(to % size, moved)
+      }
+      :renumber(at, number) => if size > 0 { entries[at % size].number = number }
+      :go_back(to) => entries = @versions[to % @versions.size]
+    }
+  }
+
+  entries
+}
+
+fn chronicle_of(first: [(Number, Event)]) -> Chronicle {
+  var chronicle = Chronicle { house: House.new(0) }
+  chronicle.load(first.first_items(6).map(((number, event)) => Entry { number, event }))
+  chronicle
+}
+
+fn Chronicle.homes_of(self, entry: Entry) -> List<Landmark> {
+  entries = @entries()
+  @route.filter(landmark => entries[@route.find(landmark) else panic("it's there")] == entry)
+}
+
+// Some text has lost one number and gained another.
+fn is_renumbered(was: [Entry], now: [Entry]) -> Bool {
+  gain = was.map(entry => now.count(other => other == entry) - was.count(other => other == entry))
+  now.any(entry => {
+    now.count(other => other == entry) > was.count(other => other == entry)
+      and any at, lost in was { lost.event == entry.event and gain[at] < 0 }
+  })
+}
+
+test "a line that keeps its number keeps its landmark, unless the list is whole as it was" (
+  first: List<(Number, Event)>,
+  loads: Loads,
+) {
+  var now = chronicle_of(first)
+  for edits in loads {
+    (was, entries) = (now, now.edited(edits))
+    now.load(entries)
+    is_back = entries == was.last_whole.0 and entries.size == was.house.items.size
+    numbered = entries.filter(entry => entry.number > 0)
+    if is_back and not numbered.is_empty() {
+      expect now.route == was.last_whole.1
+    } else if not is_renumbered(was.entries(), entries) {
+      for entry in numbered {
+        (before, after) = (was.homes_of(entry), now.homes_of(entry))
+        expect after.count(landmark => before.has(landmark)) == min(before.size, after.size)
+      }
+    }
+  }
+}
+
+test "after any edits, adding a line with a new number moves no numbered line" (
+  first: List<(Number, Event)>,
+  loads: Loads,
+  event: Event,
+) {
+  var was = chronicle_of(first)
+  for edits in loads.first_items(8) {
+    was.load(was.edited(edits))
+    entries = was.entries()
+    for place in 0..=entries.size {
+      var now = copy was
+      now.load(entries[..place] + [Entry { number: 1950, event }] + entries[place..])
+      for at, entry in entries {
+        expect entry.number == 0 or now.route[at + Int(at >= place)] == was.route[at]
+      }
+    }
+  }
+}
