@@ -1,10 +1,11 @@
 # Notes
 
 ## Open questions
-- **Should the return of the whole list win over a line's number?** It does, since the numbers of lines that are put away aren't saved. If `1914. War` is removed from before `1939. War`, and `1950. War` is added on a later load, 1939 moves to 1914's landmark.
+- **Is removing one date and adding another, in a single load, a renumbering?** It counts as one, as it did before, since `1914. War, 1939. War` becoming `1939. War, 1950. War` looks just like `1. War, 2. War` becoming `2. War, 3. War`. So 1939 then takes 1914's landmark. Separate loads avoid it. The alternatives are to guess from the size of the numbers, or to ask her.
+- **Is a list whole if a line has been dropped for good?** It isn't, since that can't be told from a cut, and the first version has to get its landmarks back. So in such a list a kept number always wins.
 
 ## Rules that must always hold
-1. Adding or removing material never moves one of my items from its landmark, or loses its reminder. When a list that I cut down is whole again, each copy of a repeated line has its own landmark back.
+1. Adding or removing material never moves one of my items from its landmark, or loses its reminder. When a list that I cut down is whole again, with no numbers or those that it had when it was last whole, each copy of a repeated line has its own landmark back.
 2. Every item has a landmark of its own, which is like no other and looks the same on every visit.
 3. Today's walk visits every item that's due, and takes each list in its order. My answer is recorded for the item on the screen, and no other.
 4. An item that I miss comes back sooner than it would have if I'd remembered it.
@@ -13,6 +14,7 @@
 7. My house is still there next time, whatever stopped the program. If it's been damaged so that it isn't a possible house, it's refused and left as it is.
 8. A load that's refused leaves my house exactly as it was.
 9. However I cut a list down, loading its first version again is accepted, and gives every line its first landmark.
+10. Adding a line with a number that my list has never had, and changing nothing else, never moves another numbered line.
 
 ## Other rules
 - A list is known by its file's name, without the folder or the extension. Another file with that name updates the same list if one of its lines is an item that the list has ever had, or corrects one. Otherwise it's refused, unless she has removed the list or `--split` asks for a different cut. Only a line that's in the list now can be corrected, so one that's just like a put-away line isn't enough.
@@ -20,9 +22,11 @@
 - `--split` is remembered for each list. A sentence ends at a blank line, or at . ! ? or … before a space, unless a small letter follows or it's an initial or a title such as "Dr.". A speech is cut by its text alone, whatever items it already has.
 - A file that's empty or isn't UTF-8 is refused, and then none of the files is loaded.
 - Nothing is ever deleted, apart from a corrected line's old text and reviews. A removed line or list is put away, and has its landmarks, reminders and reviews if it comes back. A line that's moved to another list is a new item there.
-- A copy of a repeated line that stays is known by its number, unless the edit renumbers any line. Otherwise it's known by the unchanged lines before it, or else by those after it. If the text doesn't say which copies were removed, the earliest stay. A copy that comes back is known by where it was in the list, and then by the last line before it that isn't repeated. So swapping one verse for another that was put away swaps their refrains too, unless the refrain keeps its number.
+- When an edit renumbers no line, a repeated line that keeps its number keeps its landmark. The one exception is a list that comes back whole, with no line put away, and with the very numbers that it had when it was last whole. Every copy then has its own landmark back. An added line may take a put-away copy's landmark.
+- An edit renumbers a line if some text loses one number and gains another, or trades a number for none. Only the digits count, so changing a bullet, or `3.` to `3)`, renumbers nothing. A renumbering that turns a whole list back into its previous whole version is taken for an undo, and every copy is where it was then.
+- Where numbers don't tell the copies of a line apart, one that stays is known by the unchanged lines before it, or else by those after it. If the text doesn't say which copies were removed, the earliest stay. A copy that comes back is known by where it was in the list, and then by the last line before it that isn't repeated. So swapping one verse for another that was put away swaps their refrains too, unless the refrain keeps its number.
 - For copies without numbers, the return of the whole list wins over the rule that adding moves nothing. Say that `A R B R` is cut to `B R`, then to `R`, and then becomes `A R B`. That R keeps the second refrain's landmark, until the whole list comes back and each refrain returns to its own.
-- A house that was saved before those places were recorded goes by the order of its landmarks. Copies that had already traded landmarks stay as they are. Once a house has been saved again, an older build refuses it.
+- A house that was saved before those places were recorded goes by the order of its landmarks. One that was saved with a numbered list cut down may not know the numbers that it had when it was whole, and then the kept number wins. Copies that had already traded landmarks stay as they are. Once a house has been saved again, an older build refuses it.
 - A line that replaces a nearly equal one is a correction: at most one character in ten differs, or one in a line of four or more. It keeps the landmark and the reminder, but its reviews start again. Any larger edit makes a new item. It isn't a correction if the old text is still in the list, or if the list has ever had the new text.
 - A room starts with four landmarks and has space for eight. An added line goes between its neighbors if there's space, and otherwise in a new room. The walk follows the list, so it may then leave a room and come back.
 - Every list is ordered, so a list of loose facts is walked in the order of its file too.

@@ -41,13 +41,15 @@ Each list has a floor, named after its file. To change a list, edit its file and
 ## Editing a list
 - A file is refused if it has the name of a list in the house, and none of its lines is, or corrects, an item that the list has ever had. Rename the file to keep both, or remove the list with `x` first to replace it. One shared line is enough to make it the same list, so two files that both start with `Week 1` do replace each other. Nothing is refused if `--split` asks for a different cut.
 - A nearly equal line counts as a correction, and takes the old line's landmark and reminder. That includes replacing `Henry VII` with `Henry VIII`. To avoid it, remove the one and add the other in separate loads.
+- A repeated line that keeps its number keeps its landmark, unless the edit renumbers a line, or the whole list is back with the numbers that it last had. Removing `1914. War` and adding `1950. War` in one load looks like renumbering, so do those in separate loads.
 - In a speech, a sentence that's added after `plan B.` joins it, since `B.` reads as an initial. The two become a new item, and the old one is put away. A blank line between them brings it back.
 
 ## What's proved
 The proofs are about what the screen and the command line call, from the lines that were cut from a file to the house in memory. Each covers the calls that return, so none rules out a panic.
 
 - **Nothing moves.** No landmark is ever emptied, or given to another list. Loading a list leaves other lists alone, and changes no item's text, reminder or reviews, apart from the corrections below. Each line gets a different landmark, and gets a new one only if no item of that list with the same text is left over. A new item has no reminder or reviews, so it's on your next walk. A list is cut up as it was before, unless you ask otherwise. Removing a list changes no item.
-- **Repeated lines keep their order.** If you only remove lines, the rest are at landmarks that the list already passed, in the same order. If you only add lines, no item is put away. However you cut down a list from its first version, and however often, loading that version again is accepted, and gives every line its first landmark. Otherwise, which copy of a repeated line gets which of its landmarks is only tested. That includes which copies a cut leaves, putting back just some of the lines, and the order of the copies after you add lines.
+- **Repeated lines keep their order.** If you only remove lines, the rest are at landmarks that the list already passed, in the same order. If you only add lines, no item is put away. Either may also renumber lines, but moving a numbered line is neither. However you cut down a list from its first version, and however often, even renumbering what's left, loading that version again is accepted, and gives every line its first landmark. Loading all of it with other numbers doesn't count as a cut. Otherwise, apart from the next rule, which copy of a repeated line gets which of its landmarks is only tested. That includes which copies a cut leaves, putting back just some of the lines, and the order of the copies after you add lines.
+- **A numbered line stays when you add lines.** If you only add lines, and renumber none, each numbered line's landmark still has a line with that text and number. The exception is getting back just the numbers that were saved from an earlier, whole version. That a kept number holds through other edits is only tested, and so is the order of copies that share a number.
 - **One list doesn't push out another.** After a load, a list still has at least one item that it has had before, unless you had removed it or asked for a different cut. A file that shares a line with the list is never refused for its name. If a file is refused for its name, the house is unchanged and nothing is saved. That a correction alone is enough is only tested.
 - **Corrections are confined.** A correction changes only an item of the list that's being loaded, whose text has left that list. The item keeps its landmark and reminder, takes the text of a line that's new there, and starts its reviews again. Its old text isn't kept. Only adding or only removing lines corrects nothing. Telling a typo from a new line is only tested, and so is that the corrected item stays on the walk.
 - **The walk is complete and in order.** Today's walk has every item that's new or due, once, has no others, and takes each list in its order. If you place or answer each item, you stop at each of those in turn, whatever your answers are. Skipping or going back moves you by just one stop.

@@ -6,10 +6,13 @@ import ./building { builds_afresh, reuses_landmarks, spells_out }
 import ./corrections { at_most_corrects }
 import ./excerpts { is_excerpt }
 import ./full_route
-import ./house { Floor, House, changes_only, keeps_places, leaves_the_rest, restores_copies }
+import ./house {
+  Floor, House, changes_only, keeps_places, leaves_the_rest, numbers_of, restores_copies,
+}
 import ./item { Item, wording }
 import ./landmarks { room_of }
 import ./material { Line, Split, texts_of }
+import ./numbering
 import ./rooms
 import ./schedule { Answer, Day, Schedule }
 import ./tour { Phase, Tour }
@@ -117,6 +120,14 @@ pub fn App.load(edit self, name: Str, contents: Str, asked: Split? = none) {
   @tour = none  // Its stops would be lines of the old list.
   spec mended = @house
   floor = @house.load(name, lines, split)
+  prove leaves_the_rest(old @house, @house, floor, lines) by {
+    if (old @house).floors.get(floor) is some(was) {
+      numbering.adding_renumbers_nothing(was.reads((old @house).items), numbering.numbered(lines))
+      prove texts_of(was.reads((old @house).items)) == wording((old @house).items, was.route)
+      prove texts_of(numbering.numbered(lines)) == texts_of(lines)
+    }
+  }
+
   prove reuses_landmarks((old @house).items, floor, @house.floors[floor].route, lines)
   prove if means_to_keep(old @house, floor, asked) {
     any landmark in @house.floors[floor].route { (old @house).items.has(landmark) }

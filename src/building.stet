@@ -6,6 +6,7 @@ import ./landmarks { Landmark, Room, room_of, spots_per_room }
 import ./matching { holds }
 import ./material { Line, texts_of }
 import ./neighbors
+import ./numbering { has_number, only_adds }
 
 // Rooms are furnished at every other spot, starting from this one. That leaves a gap for a line
 // that's added later.
@@ -93,12 +94,19 @@ spec fn is_shortcut(part: [Landmark], whole: [Landmark]) -> Bool {
 
 // If lines were only added, no item was put away. If they were only removed, the rest are at the
 // same landmarks, in the same order.
-pub spec fn stays_put(before: Items, was: [Landmark], now: [Landmark], lines: [Line]) -> Bool {
-  if lines.size < was.size {
-    not is_excerpt(texts_of(lines), wording(before, was)) or is_shortcut(now, was)
+pub spec fn stays_put(was: [Line], route: [Landmark], now: [Line], next: [Landmark]) -> Bool {
+  if now.size < was.size {
+    not only_adds(now, was) or is_shortcut(next, route)
   } else {
-    not is_excerpt(wording(before, was), texts_of(lines))
-      or every landmark in was { now.has(landmark) }
+    not only_adds(was, now) or every landmark in route { next.has(landmark) }
+  }
+}
+
+// If lines were only added, and none was renumbered, each numbered line still has its landmark.
+pub spec fn keeps_numbers(was: [Line], route: [Landmark], now: [Line], next: [Landmark]) -> Bool {
+  not is_excerpt(was, now) or every at, line in was {
+    not has_number(line)
+      or any place, landmark in next { route.get(at) == landmark and now.get(place) == line }
   }
 }
 
@@ -128,35 +136,42 @@ pub proof fn builds_nothing(
   }
 }
 
-// Returns the floor's new route. `labels` are those that the lines of `route` had.
+// Returns the floor's new route. `old_lines` are the lines of `route`, and both versions are as
+// `numbering.numbered` gives them.
 pub fn furnish(
   edit items: Items,
   floor: Size,
   route: [Landmark],
-  labels: [Text],
+  old_lines: [Line],
   full: [Landmark],
   lines: [Line],
 ) -> List<Landmark> {
   proved require is_route(route, items, floor) and is_full(full, items, floor)
+  proved require texts_of(old_lines) == wording(items, route)
 
   claim keeps_every_item(old items, items) and builds_afresh(old items, items)
   claim spells_out(items, floor, result, lines)
   claim reuses_landmarks(old items, floor, result, lines)
   claim every landmark, _ in items { (old items).has(landmark) or result.has(landmark) }
-  claim if texts_of(lines) == wording(old items, full) { result == full }
-  claim stays_put(old items, route, result, lines)
+  claim if texts_of(lines) == wording(old items, full) and not lines.any(line => has_number(line)) {
+    result == full
+  }
 
-  texts = texts_of(lines)
+  claim stays_put(old_lines, route, lines, result)
+    and keeps_numbers(old_lines, route, lines, result)
+
+  (was, now) = numbering.comparable(old_lines, lines)
   proof pigeonhole(route, landmark => landmark, full)
-  if texts == texts_at(items, full) { return copy full }
-  was = texts_at(items, route)
-  old_lines = List.filled_by(was.size, at => Line { text: was[at], label: labels[at] })
-  links = neighbors.follow(old_lines, lines)
-  if lines.size < route.size and excerpts.find(texts, was, links.to_old) is some(places) {
+  if texts_of(lines) == texts_at(items, full) and not now.any(line => has_number(line)) {
+    return copy full
+  }
+
+  links = neighbors.follow(was, now)
+  if lines.size < route.size and excerpts.find(now, was, links.to_old) is some(places) {
     return places.map(place => route[place])
   }
 
-  found = matching.find_landmarks(items, floor, route, full, lines, links)
+  found = matching.find_landmarks(items, floor, route, full, was, now, links)
   next = next_found(found)
   var built = List<Landmark>(), unbuilt: Room = 0
   for at, line in lines {

@@ -4,7 +4,8 @@ fn route_after(versions: [Str]) -> List<Landmark> {
   for version in versions {
     full = full_route.guess(items, 0, route)
     lines = version.char_list().map(c => Line { text: "{c}" })
-    route = furnish(edit items, 0, route, List.filled(route.size, ""), full, lines)
+    was = texts_at(items, route).map(text => Line { text })
+    route = furnish(edit items, 0, route, was, full, lines)
   }
 
   route
@@ -31,12 +32,19 @@ test "two lists never share a room" {
   var items = Items()
   expect furnish(edit items, 0, [], [], [], [Line { text: "a" }]) == [1]
   expect furnish(edit items, 1, [], [], [], [Line { text: "a" }]) == [9]
-  expect furnish(edit items, 0, [1], [""], [1], [Line { text: "a" }, Line { text: "b" }]) == [1, 3]
+  expect furnish(
+    edit items,
+    0,
+    [1],
+    [Line { text: "a" }],
+    [1],
+    [Line { text: "a" }, Line { text: "b" }],
+  ) == [1, 3]
 }
 
 test "lines can be added on both sides of a landmark with any number" (number: Landmark) {
   landmark = each(number, Landmark((1 << 56) - number))
   var items: Items = Map.of_pairs([(landmark, Item { floor: 0, text: "a" })])
   lines = "WXaYZ".char_list().map(c => Line { text: "{c}" })
-  expect furnish(edit items, 0, [landmark], [""], [landmark], lines)[2] == landmark
+  expect furnish(edit items, 0, [landmark], [Line { text: "a" }], [landmark], lines)[2] == landmark
 }

@@ -13,6 +13,15 @@ pub spec fn is_full(full: [Landmark], items: Items, floor: Size) -> Bool {
     and every landmark, item in items { item.floor != floor or full.has(landmark) }
 }
 
+pub proof fn same_size(a: [Landmark], b: [Landmark], items: Items, floor: Size) {
+  claim if is_full(a, items, floor) and is_full(b, items, floor) { a.size == b.size }
+
+  if is_full(a, items, floor) and is_full(b, items, floor) {
+    pigeonhole(a, landmark => landmark, b)
+    pigeonhole(b, landmark => landmark, a)
+  }
+}
+
 // The same test, for a house that's being read. It sorts because a Set isn't proved to fit.
 pub fn check(full: [Landmark], items: Items, floor: Size) -> Bool {
   claim result == is_full(full, items, floor)

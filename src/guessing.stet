@@ -3,7 +3,9 @@
 import diff
 import ./item { Items, texts_at }
 import ./landmarks { Landmark }
+import ./material { Line, texts_of }
 import ./neighbors { Links }
+import ./numbering { has_number }
 
 pub data Guess { line: Size, landmark: Landmark }
 
@@ -114,15 +116,48 @@ fn by_verse(slots: [Slot], lines: [Wanted]) -> List<Guess> {
   pairs
 }
 
+// Gives each line that keeps its number an item that had that number. Where several copies share
+// one, the guesses say which is which, and any that are left pair off in order.
+pub fn by_number(guesses: [Guess], route: [Landmark], was: [Line], now: [Line]) -> List<Guess> {
+  var free = Map<Landmark, Line>()
+  for at, line in was {
+    if has_number(line) { free[route[at]] = line }
+  }
+
+  var kept = Map<Size, Landmark>()
+  for guess in guesses {
+    if free.get(guess.landmark) == now[guess.line] and not kept.has(guess.line) {
+      kept[guess.line] = guess.landmark
+      _ = free.swap_remove(guess.landmark)
+    }
+  }
+
+  var waiting = Map<Line, List<Landmark>>()
+  for landmark in reverse route {
+    if free.get(landmark) is some(line) { waiting.get_or_insert(line, []).push(landmark) }
+  }
+
+  for at, line in now {
+    edit same = waiting.get(line) else continue
+    if not kept.has(at) and same.pop() is some(landmark) { kept[at] = landmark }
+  }
+
+  kept.map((line, landmark) => Guess { line, landmark })
+}
+
 // Returns the likeliest guesses first. `route` is the list as it was.
 pub fn guess(
   items: Items,
   route: [Landmark],
   full: [Landmark],
-  texts: [Text],
+  now: [Line],
   links: Links,
 ) -> List<Guess> {
-  (was, whole) = (texts_at(items, route), texts_at(items, full))
+  (was, whole, texts) = (texts_at(items, route), texts_at(items, full), texts_of(now))
+  if texts == whole {
+    return List.filled_by(full.size, line => Guess { line, landmark: full[line] })
+  }
+
   linked = links.to_old.map((line, before) => Guess { line, landmark: route[before] })
   stayed = linked + diff.items(was, texts).filter_map(change => {
     if change is :same(before, line) { Guess { line, landmark: route[before] } } else { none }
@@ -153,14 +188,14 @@ pub fn guess(
     List.filled_by(texts.size, line => Wanted { line, text: texts[line], context: around[line] })
   aligned = align(slots, lines, text => singles.has(text) and wanted.get(text) == 1)
 
-  // A line that still has its number, or still follows its verse, keeps the item that it has,
-  // unless every copy can go back to its place.
+  // A line that still has its number keeps the item that it has. So does one that still follows its
+  // verse, unless every copy can go back to its place.
   copies_at_home = aligned.count(pair => not singles.has(texts[pair.line]))
   is_whole_again = aligned.size == lines.size and copies_at_home == slots.size - singles.size
   settled = linked.filter(pair => {
     verse = around[pair.line].before
     follows_verse = verse is not none and on_route[pair.landmark].before == verse
-    not is_whole_again and (follows_verse or links.numbered.has(pair.line))
+    has_number(now[pair.line]) or (follows_verse and not is_whole_again)
   })
 
   settled + aligned + stayed + by_verse(slots, lines)

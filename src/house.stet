@@ -5,8 +5,12 @@ import ./excerpts { is_excerpt }
 import ./full_route
 import ./item { Item, Items, texts_at, wording }
 import ./landmarks { Landmark, Seed, has_no_repeats }
-import ./material { Line, Split, texts_of }
+import ./material { Line, Split, number_in, texts_of }
+import ./numbering { numbered }
 import ./schedule { Answer, Day, Schedule }
+
+// A version of a numbered list in which no line was put away.
+pub data Whole { route: List<Landmark>, numbers: List<Text> }
 
 // `route` has the landmark of each line of the list, in order, and `labels` has its number or
 // bullet. A floor is closed when its whole list has been removed.
@@ -15,9 +19,83 @@ pub data Floor {
   route: List<Landmark> = [],
   labels: List<Text> = [],
   full_route: List<Landmark> = [],  // with the lines that are put away, or empty in an older house
+  earlier_whole: Whole? = none,     // the last whole version before this one
   split: Split = :lines,
   is_closed: Bool = false,
 } where labels.size == route.size
+
+// The list as it is, with just the digits of each label.
+pub spec fn Floor.reads(self, items: Items) -> [Line] {
+  range_list(0, @route.size)
+    .map(at => Line { text: wording(items, @route)[at], label: number_in(@labels[at]) })
+}
+
+fn Floor.lines(self, items: Items) -> List<Line> {
+  claim result == @reads(items)
+
+  List.filled_by(@route.size, at => Line {
+    text: items[@route[at]].text,
+    label: number_in(@labels[at]),
+  })
+}
+
+pub fn Floor.numbers(self) -> List<Text> { @labels.map(label => number_in(label)) }
+
+fn has_numbers(numbers: [Text]) -> Bool { numbers.any(number => not number.is_empty()) }
+
+fn Floor.is_whole(self) -> Bool { @route.size == @full_route.size }
+
+// Returns none if the list had no numbers when it was last whole, or they weren't saved.
+pub fn Floor.last_whole(self) -> Whole? {
+  if not @is_whole() { return @earlier_whole }
+  numbers = @numbers()
+  if has_numbers(numbers) { Whole { route: @route, numbers } } else { none }
+}
+
+pub fn numbers_of(lines: [Line]) -> List<Text> { lines.map(line => number_in(line.label)) }
+
+// The lines are this version again, and no item has been added since. A saved version is only
+// trusted once it has passed this.
+fn Whole.is_back(self, items: Items, floor: Size, lines: [Line]) -> Bool {
+  @numbers == numbers_of(lines)
+    and has_numbers(@numbers)
+    and full_route.check(@route, items, floor)
+    and texts_at(items, @route) == texts_of(lines)
+}
+
+// The route that these lines had, if they're the list as it was when it was last whole.
+fn Floor.route_back(self, items: Items, floor: Size, lines: [Line]) -> List<Landmark>? {
+  proved require full_route.is_route(@route, items, floor)
+    and full_route.is_full(@full_route, items, floor)
+
+  claim if result is some(route) {
+    full_route.is_full(route, items, floor)
+      and spells_out(items, floor, route, lines)
+      and route.size == @full_route.size
+      and has_numbers(numbers_of(lines))
+      and @route.size <= route.size
+      and (@earlier_whole?.numbers == numbers_of(lines)
+        or (route == @route and numbered(lines) == @reads(items)))
+  }
+
+  claim if @last_whole() is some(last)
+      and last.route == @full_route
+      and last.numbers == numbers_of(lines)
+      and wording(items, @full_route) == texts_of(lines)
+      and has_numbers(last.numbers) {
+    result == @full_route
+  }
+
+  proof pigeonhole(@route, landmark => landmark, @full_route)
+  proof full_route.same_size(@full_route, @earlier_whole?.route else [], items, floor)
+  if @last_whole() is some(last) and last.is_back(items, floor, lines) { return last.route }
+
+  // Going straight back to the whole version before may look like renumbering, but isn't.
+  earlier = try @earlier_whole
+  is_undone =
+    earlier.is_back(items, floor, lines) and numbering.renumbers(@lines(items), numbered(lines))
+  if is_undone { earlier.route } else { none }
+}
 
 // An item whose line is removed leaves its floor's route but stays in `items`. So its landmark is
 // never given to another, and it's all still there if the line comes back.
@@ -83,23 +161,39 @@ pub fn House.is_name_taken(self, name: Str, lines: [Line], split: Split) -> Bool
 }
 
 // A list's full route is the one that it's first given. Leaving lines out doesn't change that, and
-// putting them all back returns to it.
+// putting them all back returns to it, if they have no numbers or those that they had there.
 pub spec fn restores_copies(before: House, after: House, at: Size, lines: [Line]) -> Bool {
   now = after.floors.get(at) else return false
+  if now.numbers() != numbers_of(lines) { return false }
   was = before.floors.get(at) else return now.full_route == now.route
   if was.full_route.is_empty() { return true }
   whole = wording(before.items, was.full_route)
   if not is_excerpt(texts_of(lines), whole) { return true }
-  now.full_route == was.full_route
-    and keeps_every_item(before.items, after.items)
-    and (texts_of(lines) != whole or now.route == was.full_route)
+  keeps_every_item(before.items, after.items)
+    and if lines.size < whole.size {
+      now.full_route == was.full_route and now.last_whole() == was.last_whole()
+    } else if was.had_numbers(numbers_of(lines)) {
+      now.full_route == was.full_route and now.route == was.full_route
+    } else {
+      true
+    }
 }
 
-// Adding or removing lines doesn't disturb the others.
+// There are no numbers, or they're those that the full route had when the list was last whole.
+pub spec fn Floor.had_numbers(self, numbers: [Text]) -> Bool {
+  not has_numbers(numbers)
+    or @last_whole() is some(last) and last.route == @full_route and last.numbers == numbers
+}
+
+// Adding or removing lines doesn't disturb the others. Adding can move a numbered line only by
+// bringing back the numbers that the list had when it was last whole.
 pub spec fn leaves_the_rest(before: House, after: House, at: Size, lines: [Line]) -> Bool {
   was = before.floors.get(at) else return true
-  after.floors.get(at) is some(now)
-    and building.stays_put(before.items, was.route, now.route, lines)
+  now = after.floors.get(at) else return false
+  old_lines = was.reads(before.items)
+  building.stays_put(old_lines, was.route, numbered(lines), now.route)
+    and (building.keeps_numbers(old_lines, was.route, numbered(lines), now.route)
+      or was.earlier_whole?.numbers == numbers_of(lines))
 }
 
 // Makes `lines` the list that has this name, and returns its floor.
@@ -115,19 +209,32 @@ pub fn House.load(edit self, name: Str, lines: [Line], split: Split = :lines) ->
   claim reuses_landmarks(old @items, result, @floors[result].route, lines)
   claim every at, floor in old @floors { at == result or @floors.get(at) == floor }
   claim restores_copies(old self, self, result, lines)
-    and leaves_the_rest(old self, self, result, lines)
+  claim leaves_the_rest(old self, self, result, lines)
 
   at = @find_floor(name) else @floors.size
   if at == @floors.size { @floors.push(Floor { name }) }
-  var full = @floors[at].full_route
-  if full.is_empty() { full = full_route.guess(@items, at, @floors[at].route) }
+  var was = copy @floors[at]
+  if was.full_route.is_empty() { was.full_route = full_route.guess(@items, at, was.route) }
 
+  var full = was.full_route
   places = excerpts.find(texts_of(lines), texts_at(@items, full))
-  route = building.furnish(edit @items, at, @floors[at].route, @floors[at].labels, full, lines)
-  if places is some(kept) {
+  route = was.route_back(@items, at, lines)
+    else building.furnish(edit @items, at, was.route, was.lines(@items), full, numbered(lines))
+  prove building.stays_put(was.reads(old @items), was.route, numbered(lines), route)
+  prove building.keeps_numbers(was.reads(old @items), was.route, numbered(lines), route)
+    or was.earlier_whole?.numbers == numbers_of(lines)
+  prove if places is not none and lines.size >= full.size and was.had_numbers(numbers_of(lines)) {
+    route == full
+  } by {
+    if places is some(kept) {
+      excerpts.leaves_nothing_out(kept, texts_of(lines), wording(old @items, full))
+    }
+  }
+
+  if places is some(kept) and route.size < full.size {
     spec spare = kept.map(place => full[place])
     proof building.builds_nothing(old @items, @items, at, route, spare, lines)
-  } else {
+  } else if route != full {
     full = full_route.weave(full, route)
   }
 
@@ -139,7 +246,11 @@ pub fn House.load(edit self, name: Str, lines: [Line], split: Split = :lines) ->
   }
 
   labels = lines.map(line => line.label)
-  @floors[at] = Floor { name, route, labels, full_route: full, split }
+
+  // Loading the same list again mustn't push out the version before it.
+  is_unchanged = route == was.route and numbers_of(lines) == was.numbers()
+  earlier_whole = if is_unchanged { was.earlier_whole } else { was.last_whole() }
+  @floors[at] = Floor { name, route, labels, full_route: full, earlier_whole, split }
   at
 }
 

@@ -410,3 +410,64 @@ test "after any edits, adding a line with a new number moves no numbered line" (
     }
   }
 }
+
+// Loads each version in turn, with a comma between its lines, and returns the last route.
+fn dated_route(versions: [Str]) -> List<Landmark> {
+  var house = House.new(0)
+  for version in versions { _ = house.date(version.replace(",", "\n")) }
+  house.floors[0].route
+}
+
+test "a list that's whole with the numbers that it had gives each copy its own landmark" {
+  song = "1. Rain, 2. Chorus, 3. Snow, 4. Chorus"
+  cuts = [song, "1. Rain, 2. Snow, 3. Chorus", "1. Rain, 2. Chorus"]
+  expect dated_route(cuts) == [1, 7]
+  expect dated_route(cuts + [song]) == [1, 3, 5, 7]
+  expect dated_route(cuts + ["1. Rain, 2. Chorus, 3. Snow, 5. Chorus"]) == [1, 7, 5, 3]
+}
+
+test "the numbers that count are those of the last time that the list was whole" {
+  renumbered = ["1. War, 2. War", "2. War, 3. War", "2. War"]
+  expect dated_route(renumbered + ["1. War, 2. War"]) == [3, 1]
+}
+
+test "a date stays put through the edits after another has taken a put-away copy's landmark" {
+  wars = ["1914. War, 1939. War", "1939. War", "1939. War, 1950. War"]
+  expect dated_route(wars + ["1939. War, 1951. War"]) == [3, 1]
+  expect dated_route(wars + ["War, War"]) == [3, 1]
+  expect dated_route(wars + ["1. War", "1939. War, 1950. War"]) == [3, 1]
+  expect dated_route(wars + ["1939. War, 1950. War", "1914. War, 1939. War"]) == [1, 3]
+}
+
+test "renumbering moves nothing, even if a copy gets the number that another had" {
+  expect dated_route(["1. War, 2. War", "2. War, 3. War"]) == [1, 3]
+  expect dated_route(["1. War, 1. War, 2. War", "1. War, 2. War, 3. War"]) == [1, 3, 5]
+}
+
+test "copies that share a number go by their verses" {
+  song = "1. A, 1. R, 1. B, 1. R, 1. C, 1. R"
+  expect dated_route([song, "1. C, 1. R, 1. A, 1. R"]) == [9, 11, 1, 3]
+  expect dated_route([song, "1. A, 1. R", "1. A, 1. R, 1. C, 1. R"]) == [1, 3, 9, 11]
+}
+
+test "copies without numbers go back to their own landmarks beside a date that stays" {
+  cuts = [
+    "A, R, B, R, 1914. War, 1939. War",
+    "B, R, 1939. War",
+    "R, 1939. War",
+    "A, R, B, 1939. War",
+  ]
+  expect dated_route(cuts) == [1, 7, 5, 11]
+  expect dated_route(cuts + ["A, R, B, R, 1939. War, 1950. War"]) == [1, 3, 5, 7, 11, 9]
+}
+
+test "an older house knows a list's numbers only if it was saved whole" {
+  older = `{"seed":1,"floors":[{"name":"history","route":ROUTE,"full_route":[1,3]}],`
+    + `"items":[[1,{"floor":0,"text":"War"}],[3,{"floor":0,"text":"War"}]]}`
+  var cut = json.decode_saved<House>(older.replace("ROUTE", `[3],"labels":["1."]`))
+  expect cut.date("1. War\n2. War") == [3, 1]
+
+  var whole = json.decode_saved<House>(older.replace("ROUTE", `[1,3],"labels":["1.","2."]`))
+  expect whole.date("2. War") == [3] and whole.date("1. War") == [3]
+  expect whole.date("1. War\n2. War") == [1, 3]
+}

@@ -2,10 +2,11 @@
 import ./excerpts { is_excerpt }
 import ./full_route { is_route }
 import ./guessing { Guess }
-import ./item { Items, texts_at, wording }
+import ./item { Items, wording }
 import ./landmarks { Landmark }
 import ./material { Line, texts_of }
 import ./neighbors { Links }
+import ./numbering { has_number }
 
 pub fn holds(items: Items, landmark: Landmark, floor: Size, text: Str) -> Bool {
   items.get(landmark) is some(item) and item.floor == floor and item.text == text
@@ -43,7 +44,7 @@ fn Pairing.follow(edit self, guesses: [Guess], items: Items, floor: Size, lines:
   proved require @fits(items, floor, lines)
 
   claim @fits(items, floor, lines)
-  claim every landmark, _ in old @lines { @lines.has(landmark) }
+  claim every landmark, line in old @lines { @lines.get(landmark) == line }
 
   for guess in guesses {
     if holds(items, guess.landmark, floor, lines[guess.line].text) {
@@ -52,15 +53,32 @@ fn Pairing.follow(edit self, guesses: [Guess], items: Items, floor: Size, lines:
   }
 }
 
-// It has all that's on `route`, in the same order, or else in the order of `full`. Two copies that
-// are the wrong way round can change places, but only so that every line is where it belongs.
-fn Pairing.keeps(self, route: [Landmark], full: [Landmark]) -> Bool {
-  claim if result {
-    every landmark in route { @lines.has(landmark) }
+// Each line of `was` still has its landmark, and if it had a number, that's at a line with the
+// same.
+spec fn Pairing.has_all(self, route: [Landmark], was: [Line], lines: [Line]) -> Bool {
+  every at, line in was {
+    route.get(at) is some(landmark)
+      and @lines.get(landmark) is some(place)
+      and (not has_number(line) or lines.get(place) == line)
+  }
+}
+
+// It has all that's on `route`, in the same order. Two copies without numbers that are the wrong
+// way round can change places, but only so that every such line is where it belongs.
+fn Pairing.keeps(self, route: [Landmark], full: [Landmark], was: [Line], lines: [Line]) -> Bool {
+  claim if result { @has_all(route, was, lines) }
+
+  var numbered = List<Landmark>()
+  for at, line in was {
+    place = @lines.get(route[at]) else return false
+    if not has_number(line) { continue }
+    if lines[place] != line { return false }
+    numbered.push(route[at])
   }
 
-  route.all(landmark => @lines.has(landmark))
-    and (@follows_order_of(route) or @follows_order_of(full))
+  is_whole = lines.size == full.size
+    and every at, line in lines { has_number(line) or @landmarks[at] == full[at] }
+  @follows_order_of(numbered) and (@follows_order_of(route) or @follows_order_of(full) or is_whole)
 }
 
 fn Pairing.follows_order_of(self, landmarks: [Landmark]) -> Bool {
@@ -73,27 +91,26 @@ fn first_pairing(
   floor: Size,
   route: [Landmark],
   full: [Landmark],
+  was: [Line],
   lines: [Line],
   links: Links,
 ) -> Pairing {
-  proved require is_route(route, items, floor)
+  proved require is_route(route, items, floor) and texts_of(was) == wording(items, route)
 
   claim result.fits(items, floor, lines)
-  claim if is_excerpt(wording(items, route), texts_of(lines)) {
-    every landmark in route { result.lines.has(landmark) }
-  }
+  claim if is_excerpt(was, lines) { result.has_all(route, was, lines) }
 
-  texts = texts_of(lines)
-  guesses = guessing.guess(items, route, full, texts, links)
+  likely = guessing.guess(items, route, full, lines, links)
+  guesses = guessing.by_number(likely, route, was, lines) + likely
   var guessed = Pairing.new(lines.size)
   guessed.follow(guesses, items, floor, lines)
-  if guessed.keeps(route, full) { return guessed }
-  places = excerpts.find(texts_at(items, route), texts, links.to_new) else return guessed
+  if guessed.keeps(route, full, was, lines) { return guessed }
+  places = excerpts.find(was, lines, links.to_new) else return guessed
 
   var pairing = Pairing.new(lines.size)
   for at, landmark in route {
     invariant pairing.fits(items, floor, lines)
-    invariant every done in 0..at { pairing.lines.has(route[done]) }
+    invariant every done in 0..at { pairing.lines.get(route[done]) == places[done] }
     invariant every landmark, line in pairing.lines {
       any done in 0..at { route[done] == landmark and places[done] == line }
     }
@@ -129,16 +146,17 @@ fn index_by_text(items: Items, floor: Size, route: [Landmark]) -> Map<Text, List
 }
 
 // Returns the landmark that each line already has on this floor, or none for a line that's new.
-// `route` is the list as it was, and `full` has the lines that were put away too.
+// `was` and `route` are the list as it was, and `full` has the lines that were put away too.
 pub fn find_landmarks(
   items: Items,
   floor: Size,
   route: [Landmark],
   full: [Landmark],
+  was: [Line],
   lines: [Line],
   links: Links,
 ) -> List<Landmark?> {
-  proved require is_route(route, items, floor)
+  proved require is_route(route, items, floor) and texts_of(was) == wording(items, route)
 
   claim result.size == lines.size
   claim every at, found in result {
@@ -158,11 +176,15 @@ pub fn find_landmarks(
     }
   }
 
-  claim if is_excerpt(wording(items, route), texts_of(lines)) {
-    every landmark in route { result.has(landmark) }
+  claim if is_excerpt(was, lines) {
+    every at, line in was {
+      any place, found in result {
+        found == route[at] and (not has_number(line) or lines[place] == line)
+      }
+    }
   }
 
-  var pairing = first_pairing(items, floor, route, full, lines, links)
+  var pairing = first_pairing(items, floor, route, full, was, lines, links)
 
   // A line that's left takes any free item with its text. An item that has been tried leaves the
   // index, so that the next copy of the line doesn't search past it again.
@@ -174,9 +196,7 @@ pub fn find_landmarks(
         or (index.get(item.text) is some(same) and same.has(landmark))
     }
 
-    invariant if is_excerpt(wording(items, route), texts_of(lines)) {
-      every landmark in route { pairing.lines.has(landmark) }
-    }
+    invariant if is_excerpt(was, lines) { pairing.has_all(route, was, lines) }
 
     if pairing.landmarks[at] is not none { continue }
     edit same = index.get(line.text) else continue

@@ -10,8 +10,8 @@ fn matched(before: Str, after: Str, put_away: Str = "") -> Text {
 
   route = List.filled_by(before.size, at => Landmark(at))
   lines = after.char_list().map(letter => Line { text: "{letter}" })
-  links = neighbors.follow(texts_at(items, route).map(text => Line { text }), lines)
-  find_landmarks(items, 0, route, items.keys(), lines, links)
+  was = before.char_list().map(letter => Line { text: "{letter}" })
+  find_landmarks(items, 0, route, items.keys(), was, lines, neighbors.follow(was, lines))
     .map(found => if found is some(landmark) { "{landmark}" } else { "+" })
     .join("")
 }
@@ -36,5 +36,6 @@ test "a line that comes back finds its old landmark" {
 
 test "the same text on another floor is another item" {
   items: Items = Map.of_pairs([(Landmark(1), Item { floor: 1, text: "a" })])
-  expect find_landmarks(items, 0, [], [], [Line { text: "a" }], neighbors.follow([], [])) == [none]
+  expect find_landmarks(items, 0, [], [], [], [Line { text: "a" }], neighbors.follow([], []))
+    == [none]
 }

@@ -7,7 +7,12 @@ pub type Split = lines | sentences
 // renumbering a list doesn't make its lines look new.
 pub data Line { text: Text, label: Text = "" }
 
-pub fn Line.is_numbered(self) -> Bool { @label.bytes.any(byte => byte.is_digit()) }
+const label_marks = ascii_set(".)")
+
+// Returns "" for a bullet.
+pub fn number_in(label: Str) -> Text {
+  if label.bytes.any(byte => byte.is_digit()) { label.trim_chars(label_marks) } else { "" }
+}
 
 pub fn texts_of(lines: [Line]) -> List<Text> { lines.map(line => line.text) }
 

@@ -13,7 +13,8 @@ proof fn has_had_a_cut(house: House, at: Size, whole: [landmarks.Landmark], line
 }
 
 // However a new list is cut down, and however often, the whole list is accepted when it's loaded
-// again, and every line has its first landmark. That includes each copy of a repeated line.
+// again, and every line has its first landmark. That includes each copy of a repeated line. A cut
+// may renumber its lines, but a version that leaves out none and has other numbers isn't a cut.
 pub fn whole_list_comes_back(
   edit app: App,
   name: Str,
@@ -24,6 +25,11 @@ pub fn whole_list_comes_back(
   proved require app.house.find_floor(name) is none
   proved require every cut in cuts {
     is_excerpt(texts_of(material.cut(cut, split)), texts_of(material.cut(whole, split)))
+  }
+
+  proved require every cut in cuts {
+    material.cut(cut, split).size < material.cut(whole, split).size
+      or numbers_of(material.cut(cut, split)) == numbers_of(material.cut(whole, split))
   }
 
   proved require not material.cut(whole, split).is_empty()
@@ -37,6 +43,7 @@ pub fn whole_list_comes_back(
   for cut in cuts {
     invariant app.house.find_floor(name) == at
     invariant app.house.floors[at].full_route == first
+    invariant app.house.floors[at].had_numbers(numbers_of(lines))
     invariant spells_out(app.house.items, at, first, lines)
 
     prove wording(app.house.items, first) == texts_of(lines)
