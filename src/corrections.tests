@@ -34,3 +34,26 @@ test "a line of another list is never corrected" {
   expect apply(edit house, "second", material.cut("Venus\nMercury")) == 1
   expect house.items.values().map(item => item.text) == ["Mercruy", "Venus", "Mercury"]
 }
+
+// Returns the route after a typo is mended in the dated lines that she keeps.
+fn mended(years: [Int], kept: [Int]) -> List<Landmark> {
+  var house = House.new(0)
+  _ = house.load("wars", years.map(year => Line { text: "War begns", label: "{year}." }))
+  lines = kept.map(year => Line { text: "War begins", label: "{year}." })
+  _ = apply(edit house, "wars", lines)
+  _ = house.load("wars", lines)
+  house.floors[0].route
+}
+
+test "a correction goes to the copy that has its number" {
+  expect mended([1914, 1939], [1939]) == [3]
+  expect mended([2, 3], [1, 2]) == [1, 3]
+}
+
+test "whichever dates she keeps as she mends a typo, each has its own landmark" (
+  stays: List<Bool>,
+) {
+  places = List.filled_by(stays.size, at => Int(at))
+  kept = places.filter(at => stays[at])
+  expect mended(places, kept) == kept.map(at => Landmark(2 * at + 1))
+}
