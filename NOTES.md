@@ -27,7 +27,7 @@
 - Where numbers don't tell the copies of a line apart, one that stays is known by the unchanged lines before it, or else by those after it. If the text doesn't say which copies were removed, the earliest stay. A copy that comes back is known by where it was in the list, and then by the last line before it that isn't repeated. So swapping one verse for another that was put away swaps their refrains too, unless the refrain keeps its number.
 - For copies without numbers, the return of the whole list wins over the rule that adding moves nothing. Say that `A R B R` is cut to `B R`, then to `R`, and then becomes `A R B`. That R keeps the second refrain's landmark, until the whole list comes back and each refrain returns to its own.
 - A house that was saved before those places were recorded goes by the order of its landmarks. One that was saved with a numbered list cut down may not know the numbers that it had when it was whole, and then the kept number wins. Copies that had already traded landmarks stay as they are. Once a house has been saved again, an older build refuses it.
-- A line that replaces a nearly equal one is a correction: at most one character in ten differs, or one in a line of four or more. It keeps the landmark and the reminder, but its reviews start again. Any larger edit makes a new item. It isn't a correction if the old text is still in the list, or if the list has ever had the new text.
+- A line that replaces a nearly equal one is a correction: at most one character in ten differs, or one in a line of four or more. It keeps the landmark and the reminder, but its reviews start again. Any larger edit makes a new item. Of several copies, it goes to the one with the same number. It isn't a correction if the old text is still in the list, or if the list has ever had the new text.
 - A room starts with four landmarks and has space for eight. An added line goes between its neighbors if there's space, and otherwise in a new room. The walk follows the list, so it may then leave a room and come back.
 - Every list is ordered, so a list of loose facts is walked in the order of its file too.
 - She grades herself. Nothing checks her word that she recalled an item.

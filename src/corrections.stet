@@ -6,6 +6,7 @@ import ./house { Floor, House }
 import ./item { Item, wording }
 import ./landmarks { Landmark }
 import ./material { Line, texts_of }
+import ./numbering { numbered }
 
 data Correction { landmark: Landmark, text: Text }
 
@@ -29,21 +30,35 @@ fn changed_runs(before: [Text], after: [Text]) -> List<(List<Size>, List<Size>)>
   runs
 }
 
-fn propose(house: House, floor: Size, after: [Text]) -> List<Correction> {
+// The copies of a line look alike to a diff, so it may pair a line with the wrong one. This gives
+// each the copy that has its number, unless renumbering would then give two of them the same copy.
+fn by_number(pairs: [(Size, Size)], gone: [Line], come: [Line]) -> List<(Size, Size)> {
+  var places = Map<Line, Size>()
+  for at, line in gone { places[line] = at }
+  matched = pairs.map(((from, to)) => {
+    wanted = Line { text: gone[from].text, label: come[to].label }
+    (if wanted == gone[from] { from } else { places.get(wanted) else from }, to)
+  })
+
+  if Set.of(matched.map(((from, _)) => from)).size == pairs.size { matched } else { copy pairs }
+}
+
+fn propose(house: House, floor: Size, lines: [Line]) -> List<Correction> {
   claim every correction in result {
-    house.floors[floor].route.has(correction.landmark) and after.has(correction.text)
+    house.floors[floor].route.has(correction.landmark) and texts_of(lines).has(correction.text)
   }
 
   route = house.floors[floor].route
-  before = route.map(landmark => house.items[landmark].text)
+  (before, after) = (house.floors[floor].lines(house.items), numbered(lines))
   var found = List<Correction>()
-  for (removed, added) in changed_runs(before, after) {
+  for (removed, added) in changed_runs(texts_of(before), texts_of(after)) {
     gone = removed.map(at => before[at])
     come = added.map(at => after[at])
-    for (from, to) in diff.pair_lines(gone, come, text => text.bytes) {
-      if is_slight_change(gone[from], come[to]) {
-        found.push(Correction { landmark: route[removed[from]], text: come[to] })
-      }
+    pairs = diff
+      .pair_lines(gone, come, line => line.text.bytes)
+      .filter(((from, to)) => is_slight_change(gone[from].text, come[to].text))
+    for (from, to) in by_number(pairs, gone, come) {
+      found.push(Correction { landmark: route[removed[from]], text: come[to].text })
     }
   }
 
@@ -79,9 +94,8 @@ fn find(house: House, floor: Size, lines: [Line]) -> List<Correction> {
     every _, item in house.items { item.floor != floor or item.text != correction.text }
   }
 
-  texts = lines.map(line => line.text)
-  (wanted, known) = (Set.of(texts), texts_on(house, floor))
-  propose(house, floor, texts).filter(correction => {
+  (wanted, known) = (Set.of(texts_of(lines)), texts_on(house, floor))
+  propose(house, floor, lines).filter(correction => {
     not wanted.has(house.items[correction.landmark].text) and not known.has(correction.text)
   })
 }

@@ -30,7 +30,7 @@ pub spec fn Floor.reads(self, items: Items) -> [Line] {
     .map(at => Line { text: wording(items, @route)[at], label: number_in(@labels[at]) })
 }
 
-fn Floor.lines(self, items: Items) -> List<Line> {
+pub fn Floor.lines(self, items: Items) -> List<Line> {
   claim result == @reads(items)
 
   List.filled_by(@route.size, at => Line {
