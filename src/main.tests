@@ -383,3 +383,16 @@ test "a dated line keeps its landmark when one date is removed and another is ad
     }
   })
 }
+
+test "a route that passes a landmark twice is named, and so is the file" with scenarios {
+  on_machine(() => {
+    write_file("french/week1.txt", french)
+    quit(open("french/week1.txt", "3 new"))
+    saved = read_file(saved_path) else panic("nothing is saved")
+    damaged = saved.replace(`"route":[1,3,5]`, `"route":[1,3,3]`)
+    write_file(saved_path, damaged)
+    expect_refusal("", saved_path)
+    expect_refusal("", "week1 passes landmark 3 twice")
+    expect read_file(saved_path) == damaged
+  })
+}
