@@ -62,7 +62,7 @@ test "a list is still there on the next visit, and can be updated" with scenario
 test "a house can't be open twice, but two houses can be open" with scenarios {
   on_machine(() => {
     first = open("", "quit")
-    expect_refusal("lists/planets.txt", "already open")
+    expect_refusal("lists/planets.txt", "already open in another window: {saved_path}")
     quit(open("--house other lists/planets.txt", "2 items"))
     expect read_file(saved_path) is none and read_file("other/house.json") is not none
 
@@ -100,25 +100,75 @@ test "a sound house is read" with scenarios {
 test "a damaged house is left as it is" with scenarios {
   (sound, broken, reason) = each(
     (sound_house, "", "must be JSON"),
-    (sound_house, `{"seed":1,"floors":[{"name":"a","route":[1],"labels":[""]}]}`, "breaks a rule"),
-    ("[1,3]", "[1,1]", "breaks a rule"),
-    ("[1,3]", "[1,9]", "breaks a rule"),
-    ("[1,3]", "[1,11]", "breaks a rule"),
-    (`"name":"b"`, `"name":"a"`, "breaks a rule"),
-    (`[11,{"floor":1`, `[11,{"floor":2`, "breaks a rule"),
-    ("[11,", "[9,", "appears twice"),
-    (`"route":[9]`, `"route":[9],"full_route":[9]`, "breaks a rule"),
-    (`"route":[9]`, `"route":[9],"full_route":[9,11,9]`, "breaks a rule"),
-    (`"route":[9]`, `"route":[9],"full_route":[9,11,1]`, "breaks a rule"),
+    (
+      sound_house,
+      `{"seed":1,"floors":[{"name":"a","route":[1],"labels":[""]}]}`,
+      "the route of a passes landmark 1, which has no item",
+    ),
+    ("[1,3]", "[1,1]", "the route of a passes landmark 1 twice"),
+    ("[1,3]", "[1,3,3]", "the route of a passes landmark 3 twice"),
+    ("[1,3]", "[1,9]", "the route of a passes landmark 9, whose item belongs to b"),
+    ("[1,3]", "[1,11]", "the route of a passes landmark 11, whose item belongs to b"),
+    (`"name":"b"`, `"name":"a"`, "two lists are called a"),
+    (`[11,{"floor":1`, `[11,{"floor":2`, "the item at landmark 11 is on floor 2, which is missing"),
+    ("[11,", "[9,", "two items are at landmark 9"),
+    (`"route":[9]`, `"route":[9],"full_route":[9]`, "the full_route of b leaves out landmark 11"),
+    (
+      `"route":[9]`,
+      `"route":[9],"full_route":[9,11,9]`,
+      "the full_route of b passes landmark 9 twice",
+    ),
+    (
+      `"route":[9]`,
+      `"route":[9],"full_route":[9,11,1]`,
+      "the full_route of b passes landmark 1, whose item belongs to a",
+    ),
+    (
+      `"route":[9]`,
+      `"route":[9],"full_route":[9,11,2]`,
+      "the full_route of b passes landmark 2, which has no item",
+    ),
     (`["",""]`, `[""]`, "floors[0]"),
+    (`"seed":1`, `"seed":1,"attic":[]`, "attic"),
   )
 
   damaged = sound_house.replace(sound, broken)
   on_machine(() => {
     write_file(saved_path, damaged)
-    expect_refusal("lists/planets.txt", "house.json can't be read")
+    expect_refusal("lists/planets.txt", "{saved_path} can't be read")
     expect_refusal("", reason)
     expect read_file(saved_path) == damaged
+  })
+}
+
+// Every landmark and floor number in this house matters, so any change to one breaks a rule.
+test "whichever number is damaged, the refusal gives the file and a landmark to look for"
+    with scenarios {
+  parts = (
+    `{"seed":7,"floors":[{"name":"a","route":[#1#,#3#],"labels":["",""],"full_route":[#1#,#3#]},`
+      + `{"name":"b","route":[#9#,#11#],"labels":["",""],"full_route":[#9#,#11#]}],"items":[`
+      + `[#1#,{"floor":#0#,"text":"w"}],[#3#,{"floor":#0#,"text":"x"}],`
+      + `[#9#,{"floor":#1#,"text":"y"}],[#11#,{"floor":#1#,"text":"z"}]]}`
+  ).split('#').map(part => "{part}")
+  at = 2 * each(0..16) + 1
+  wrong = each("-1", "0", "1", "2", "3", "9")
+  if parts[at] == wrong { return }
+  damaged = parts[..at].join("") + wrong + parts[at + 1..].join("")
+
+  // A wrong floor is found by its item's landmark.
+  clues = if parts[at - 1].ends_with(`"floor":`) {
+    [parts[at - 2], parts[at - 2]]
+  } else {
+    [parts[at], wrong]
+  }
+
+  on_machine(() => {
+    write_file("elsewhere/house.json", damaged)
+    outcome = run_command("--house elsewhere")
+    expect outcome.exit_code == 1 and outcome.stderr.contains("elsewhere/house.json")
+    message = outcome.stderr.replace(",", " ").replace("\n", " ")
+    expect clues.any(clue => message.contains("landmark {clue} "))
+    expect read_file("elsewhere/house.json") == damaged
   })
 }
 
