@@ -38,5 +38,6 @@
 - A room has a film of dust after a miss or when an item is a day overdue, thick dust at 4 days, and cobwebs at 14.
 - The notice of what was loaded stays until she chooses a list or starts a walk.
 - A day begins at local midnight.
+- Every refusal of a house gives the file's path, even if it's only open in another window.
 - A saved house has no checksum, so that it can be mended by hand.
 - A house can be open in only one window. A change is saved a moment after it's made. If that fails, the screen says so and it's tried again, and if the last try fails the program exits with 1.

@@ -61,12 +61,12 @@ The proofs are about what the screen and the command line call, from the lines t
 - **Every change to the house is marked for saving.** That it then reaches the disk is only tested.
 
 ## What's checked as a house is read
-A damaged house is refused and left as it is. That means one that isn't JSON of the right shape, or in which:
+A damaged house is refused and left as it is, and the message gives the file's path. That means one that isn't JSON of the right shape, or in which:
 - a route names a landmark twice, one with no item, or another floor's item
 - two floors have the same name, two items have the same landmark, or an item's floor is missing
-- a floor's record of where its put-away lines belong doesn't have each of its items once
+- a floor's `full_route`, which records where its put-away lines belong, doesn't have each of its items once
 
-The program is proved never to build a house with one of those three faults. There's no checksum, so damage that leaves a possible house, such as a changed letter or date, isn't noticed.
+For those three, the message also says what the first fault is, and names the list or the landmark's number. Its wording is only tested. The program is proved never to build a house with one of them. There's no checksum, so damage that leaves a possible house, such as a changed letter or date, isn't noticed.
 
 ## What's only tested
 - The screens and keys. A plain model follows generated keys, and checks which stop is on the screen and which item each key changed.

@@ -121,7 +121,9 @@ fn run(options: Options) -> ui.Ending {
   lists = read_lists(options.files)
   folder = options.house?.path() else storage.usual_folder()
   _lock = storage.lock(folder) catch io.Error { reason: :busy, .. } {
-    fail Failure { message: "the house is already open in another window" }
+    fail Failure {
+      message: "the house is already open in another window: {storage.file_in(folder)}",
+    }
   }
 
   var app = App.new(storage.read(folder) else House.new(Seed(Random.below(1 << 16))))
@@ -146,7 +148,7 @@ fn main() -> u8 {
       Failure(failure) => failure.message
       NameTaken(taken) => "you already have a list called {taken.name}, and this file has none of its lines, so nothing was loaded. Rename the file to keep both, or remove the list with x first to replace it."
       storage.Damaged(damaged) =>
-        "house.json can't be read, and was left as it is: {damaged.problem}"
+        "{damaged.path} can't be read, and was left as it is: {damaged.problem}"
       io.Error(problem) => "{problem}"
       settings.Invalid(problem) => "{problem}"
       zone.UnknownZone(problem) => "{problem}"

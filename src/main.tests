@@ -129,13 +129,13 @@ test "a damaged house is left as it is" with scenarios {
       "the full_route of b passes landmark 2, which has no item",
     ),
     (`["",""]`, `[""]`, "floors[0]"),
-    (`"seed":1`, `"seed":1,"attic":[]`, "attic"),
+    (`"seed":1`, `"seed":1,"attic":[]`, "a newer one may have saved it"),
   )
 
   damaged = sound_house.replace(sound, broken)
   on_machine(() => {
     write_file(saved_path, damaged)
-    expect_refusal("lists/planets.txt", "{saved_path} can't be read")
+    expect_refusal("lists/planets.txt", "\"{saved_path}\" can't be read")
     expect_refusal("", reason)
     expect read_file(saved_path) == damaged
   })

@@ -2,9 +2,12 @@
 import io
 import json
 import settings
+import ./damage
 import ./house { House }
 
-pub data Damaged { problem: json.Error }
+pub data Damaged { path: Path, problem: LogLine }
+
+pub fn file_in(folder: Path) -> Path { "{folder}/house.json" }
 
 pub fn usual_folder() -> Path {
   settings.path("XDG_DATA_HOME/memory-house")
@@ -21,8 +24,11 @@ pub fn lock(folder: Path) -> io.Lock {
 
 // Returns none if no house has been saved yet.
 pub fn read(folder: Path) -> House? {
-  saved = io.read("{folder}/house.json") catch io.Error { reason: :missing, .. } { return none }
-  json.decode_saved<House>(saved) catch problem { fail Damaged { problem } }
+  path = file_in(folder)
+  saved = io.read(path) catch io.Error { reason: :missing, .. } { return none }
+  json.decode_saved<House>(saved) catch e {
+    fail Damaged { path, problem: damage.first_fault(saved) else "{e}" }
+  }
 }
 
-pub fn save(folder: Path, house: House) { io.save("{folder}/house.json", json.encode(house)) }
+pub fn save(folder: Path, house: House) { io.save(file_in(folder), json.encode(house)) }

@@ -145,6 +145,17 @@ for name, verse_count, choruses in [("ballad.txt", 25_000, 1), ("chant.txt", 100
     print(f"{name}: {time.monotonic() - started:.1f} s")
 
 
+# The fault in a large house is found, even at the very end of its last route.
+with open("songs/house.json") as file:
+    house = json.load(file)
+route = house["floors"][-1]["route"]
+route[-1] = route[0]
+with open("songs/house.json", "w") as file:
+    json.dump(house, file)
+message = refusal("--house", "songs")
+assert "songs/house.json" in message and f"chant passes landmark {route[0]} twice" in message
+
+
 def load_in_time(house, lines):
     """Each of these loads takes a second or so, and over a minute if the time is quadratic."""
     write_list("list.txt", lines)
