@@ -124,7 +124,6 @@ pub fn App.load(edit self, name: Str, contents: Str, asked: Split? = none) {
     if (old @house).floors.get(floor) is some(was) {
       numbering.adding_renumbers_nothing(was.reads((old @house).items), numbering.numbered(lines))
       prove texts_of(was.reads((old @house).items)) == wording((old @house).items, was.route)
-      prove texts_of(numbering.numbered(lines)) == texts_of(lines)
     }
   }
 
@@ -132,7 +131,6 @@ pub fn App.load(edit self, name: Str, contents: Str, asked: Split? = none) {
   prove if means_to_keep(old @house, floor, asked) {
     any landmark in @house.floors[floor].route { (old @house).items.has(landmark) }
   } by {
-    prove mended.has_had_any(floor, lines)
     prove any landmark in @house.floors[floor].route { mended.items.has(landmark) }
   }
 

@@ -148,7 +148,6 @@ pub fn apply(edit house: House, name: Str, lines: [Line]) -> Size {
   for fix in fixes {
     invariant at_most_corrects(old house, house, name, lines)
     invariant every landmark, _ in house.items { (old house).items.has(landmark) }
-    invariant house.seed == (old house).seed and house.floors == (old house).floors
 
     house.correct(fix.landmark, fix.text)
   }

@@ -48,8 +48,6 @@ proof fn adding_lowers_no_count(places: [Size], was: [Line], now: [Line], line: 
   if places.last() is some(last) {
     rest = places.size - 1
     adding_lowers_no_count(places[..rest], was[..rest], now[..last], line)
-    count_join(now[..last], now[last..], other => other == line)
-    count_join(was[..rest], was[rest..], other => other == line)
   }
 }
 
@@ -62,10 +60,6 @@ pub spec fn only_adds(short: [Line], long: [Line]) -> Bool {
 
 pub proof fn adding_renumbers_nothing(was: [Line], now: [Line]) {
   claim if is_excerpt(was, now) { only_adds(was, now) and not is_renumbered(was, now) }
-
-  prove every places: List<Size> {
-    if picks(places, was, now) { picks(places, texts_of(was), texts_of(now)) }
-  }
 
   prove every places: List<Size> {
     if picks(places, was, now) {

@@ -6,10 +6,6 @@ proof fn has_had_a_cut(house: House, at: Size, whole: [landmarks.Landmark], line
   require is_excerpt(texts_of(lines), wording(house.items, whole))
 
   claim lines.is_empty() or house.has_had_any(at, lines)
-
-  if not lines.is_empty() {
-    prove any landmark in whole { house.items.get(landmark)?.text == lines[0].text }
-  }
 }
 
 // However a new list is cut down, and however often, the whole list is accepted when it's loaded
@@ -47,7 +43,6 @@ pub fn whole_list_comes_back(
     invariant spells_out(app.house.items, at, first, lines)
 
     prove wording(app.house.items, first) == texts_of(lines)
-    prove is_excerpt(texts_of(material.cut(cut, split)), wording(app.house.items, first))
     spec before = app.house
     proof has_had_a_cut(before, at, first, material.cut(cut, split))
     app.load(name, cut, split) catch _ {
