@@ -212,12 +212,18 @@ test "a verse that stays keeps its refrain, whatever comes and goes around it" (
       "{refrain}{verses.join("")}".contains(before.items[landmark].text)
     })
 
-    for verse, homes in current {
-      expect (previous.get(verse) else homes) == homes or route == whole
-    }
+    // The verses themselves may be in a new order.
+    is_whole = route.chunks(refrain.size + 1).map(verse => copy verse).sorted()
+      == whole.chunks(refrain.size + 1).map(verse => copy verse).sorted()
+    for verse, homes in current { expect (previous.get(verse) else homes) == homes or is_whole }
 
     previous = current
   }
+}
+
+test "every refrain goes back to its own verse, even if the verses are in a new order" {
+  versions = ["ARBRCRER", "ARBRCR", "BRCRDR", "ARER", "ARCRDR", "BRCRDRER"]
+  expect route_after(versions) == [5, 7, 9, 11, 12, 3, 13, 15]
 }
 
 // `short` is `long` with one unbroken stretch left out.
