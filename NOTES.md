@@ -17,7 +17,7 @@
 10. Adding a line with a number that my list has never had, and changing nothing else, never moves another numbered line.
 
 ## Other rules
-- A list is known by its file's name, without the folder or the extension. Another file with that name updates the same list if one of its lines is an item that the list has ever had, or corrects one. Otherwise it's refused, unless she has removed the list or `--split` asks for a different cut. Only a line that's in the list now can be corrected, so one that's just like a put-away line isn't enough.
+- A list is known by its file's name, without the folder or the extension. Another file with that name updates the same list if one of its lines is an item that the list has ever had, or corrects one. Otherwise it's refused, unless she has removed the list or `--split` asks for a different cut. Only a line that's in the list now can be corrected, so one that's nearly equal to a put-away line isn't enough. Nor does a corrected line's old text count, since it isn't kept.
 - Blank lines and spacing are ignored, and so is a line with only zero-width characters. A bullet or a number such as `3.` is shown with its item but isn't part of it, so renumbering moves nothing. In a speech, that goes only for a number with a full stop that opens a row and would otherwise be a sentence by itself.
 - `--split` is remembered for each list. A sentence ends at a blank line, or at . ! ? or … before a space, unless a small letter follows or it's an initial or a title such as "Dr.". A speech is cut by its text alone, whatever items it already has.
 - A file that's empty or isn't UTF-8 is refused, and then none of the files is loaded.
@@ -26,8 +26,8 @@
 - An edit renumbers a line if some text loses one number and gains another, or trades a number for none. Only the digits count, so changing a bullet, or `3.` to `3)`, renumbers nothing. A renumbering that turns a whole list back into its previous whole version is taken for an undo, and every copy is where it was then.
 - Where numbers don't tell the copies of a line apart, one that stays is known by the unchanged lines before it, or else by those after it. If the text doesn't say which copies were removed, the earliest stay. A copy that comes back is known by where it was in the list, and then by the last line before it that isn't repeated. So swapping one verse for another that was put away swaps their refrains too, unless the refrain keeps its number.
 - For copies without numbers, the return of the whole list wins over the rule that adding moves nothing. Say that `A R B R` is cut to `B R`, then to `R`, and then becomes `A R B`. That R keeps the second refrain's landmark, until the whole list comes back and each refrain returns to its own.
-- A house that was saved before those places were recorded goes by the order of its landmarks. One that was saved with a numbered list cut down may not know the numbers that it had when it was whole, and then the kept number wins. Copies that had already traded landmarks stay as they are. Once a house has been saved again, an older build refuses it.
-- A line that replaces a nearly equal one is a correction: at most one character in ten differs, or one in a line of four or more. It keeps the landmark and the reminder, but its reviews start again. Any larger edit makes a new item. Of several copies, it goes to the one with the same number. It isn't a correction if the old text is still in the list, or if the list has ever had the new text.
+- A house that was saved before the places of put-away lines were recorded goes by the order of its landmarks. One that was saved with a numbered list cut down may not know the numbers that it had when it was whole, and then the kept number wins. Copies that had already traded landmarks stay as they are. Once a house has been saved again, an older build refuses it.
+- A line that replaces a nearly equal one is a correction: at most one character in ten differs, or one in a line of four or more. It keeps the landmark and the reminder, but its reviews start again. Among copies of a line, it's the one with the same number that's corrected. Any larger edit makes a new item. It isn't a correction if the old text is still in the list, or if the list has ever had the new text.
 - A room starts with four landmarks and has space for eight. An added line goes between its neighbors if there's space, and otherwise in a new room. The walk follows the list, so it may then leave a room and come back.
 - Every list is ordered, so a list of loose facts is walked in the order of its file too.
 - She grades herself. Nothing checks her word that she recalled an item.

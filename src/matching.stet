@@ -146,7 +146,8 @@ fn index_by_text(items: Items, floor: Size, route: [Landmark]) -> Map<Text, List
 }
 
 // Returns the landmark that each line already has on this floor, or none for a line that's new.
-// `was` and `route` are the list as it was, and `full` has the lines that were put away too.
+// `was` and `route` are the list as it was, and `full` has the lines that were put away too. Both
+// versions are as `numbering.comparable` gives them.
 pub fn find_landmarks(
   items: Items,
   floor: Size,
