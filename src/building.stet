@@ -54,10 +54,12 @@ pub spec fn keeps_every_item(before: Items, after: Items) -> Bool {
   every landmark, item in before { after.get(landmark) == item }
 }
 
-// An item that has just been built has no reminder or reviews, so it's on the next walk.
+// An item that has just been built has no reminder, reviews or weak words, so it's on the next
+// walk.
 pub spec fn builds_afresh(before: Items, after: Items) -> Bool {
   every landmark, item in after {
-    before.has(landmark) or (item.schedule is none and item.reminder == "")
+    before.has(landmark)
+      or (item.schedule is none and item.reminder == "" and item.weak_words.is_empty())
   }
 }
 

@@ -101,12 +101,13 @@ fn find(house: House, floor: Size, lines: [Line]) -> List<Correction> {
 }
 
 // Each item is at its landmark and unchanged, unless it was in the list called `name` and its text
-// has left that list. It may then have the text of a line that's new there, and count as new.
+// has left that list. It may then have the text of a line that's new there, and count as new,
+// with no weak words.
 pub spec fn at_most_corrects(before: House, after: House, name: Str, lines: [Line]) -> Bool {
   every landmark, item in before.items {
     after.items.get(landmark) is some(now)
       and (now == item
-        or (now == Item { ..item, text: now.text, schedule: none }
+        or (now == Item { ..item, text: now.text, schedule: none, weak_words: [] }
           and before.floors.get(item.floor) is some(floor)
           and floor.name == name
           and floor.route.has(landmark)

@@ -57,3 +57,12 @@ test "whichever dates she keeps as she mends a typo, each has its own landmark" 
   kept = places.filter(at => stays[at])
   expect mended(places, kept) == kept.map(at => Landmark(2 * at + 1))
 }
+
+test "a correction clears its item's weak words, and no other's" {
+  var house = House.new(0)
+  _ = house.load("song", material.cut("Rain on the roof\nSnow on the hill"))
+  for landmark in [1, 3] { house.set_weak_words(landmark, [3]) }
+
+  expect apply(edit house, "song", material.cut("Rain on the roofs\nSnow on the hill")) == 1
+  expect house.items[1].weak_words.is_empty() and house.items[3].weak_words == [3]
+}

@@ -1,11 +1,12 @@
 // Says in plain words why a saved house was refused. It's House's own claims that refuse one, so a
 // new claim there needs its words here.
 import json { Json }
+import ./item { are_words_of }
 
 // The parts of a saved house that have to agree, read without its rules.
 data Plan is Json { floors: List<FloorPlan> = [], items: List<(Int, ItemPlan)> = [] }
 data FloorPlan is Json { name: Text, route: List<Int> = [], full_route: List<Int> = [] }
-data ItemPlan is Json { floor: Int }
+data ItemPlan is Json { floor: Int, text: Text = "", weak_words: List<Size> = [] }
 
 // `owners` has the name of the list that each landmark's item belongs to.
 fn route_fault(route: [Int], name: Str, owners: Map<Int, Str>) -> LogLine? {
@@ -48,6 +49,10 @@ pub fn first_fault(saved: [u8]) -> LogLine? {
     if owners.has(landmark) { return "two items are at landmark {landmark}" }
     floor = plan.floors.get(item.floor)
       else return "the item at landmark {landmark} is on floor {item.floor}, which is missing"
+    if not are_words_of(item.text, item.weak_words) {
+      return "the weak_words at landmark {landmark} aren't words of its item, each once and in order"
+    }
+
     owners[landmark] = floor.name
   }
 

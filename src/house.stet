@@ -3,7 +3,7 @@ import json { Json }
 import ./building { builds_afresh, keeps_every_item, reuses_landmarks, spells_out }
 import ./excerpts { is_excerpt }
 import ./full_route
-import ./item { Item, Items, texts_at, wording }
+import ./item { Item, Items, are_words_of, texts_at, wording }
 import ./landmarks { Landmark, Seed, has_no_repeats }
 import ./material { Line, Split, number_in, texts_of }
 import ./numbering { numbered }
@@ -122,6 +122,7 @@ pub type House {
   claim every at, floor in @floors {
     floor.full_route.is_empty() or full_route.check(floor.full_route, @items, at)
   }
+  claim every _, item in @items { are_words_of(item.text, item.weak_words) }
   claim every method { keeps_places(old self, self) }
 
 // Every item is still at its landmark and in its list, and the landmarks look as they did.
@@ -299,11 +300,21 @@ pub fn House.correct(edit self, landmark: Landmark, text: Str) {
   require @items.has(landmark)
 
   claim changes_only(landmark, old self, self)
-  claim @items[landmark] == Item { ..(old @items)[landmark], text, schedule: none }
+  claim @items[landmark] == Item { ..(old @items)[landmark], text, schedule: none, weak_words: [] }
 
   edit item = @items[landmark]
   item.text = text
   item.schedule = none
+  item.weak_words = []
+}
+
+pub fn House.set_weak_words(edit self, landmark: Landmark, slips: [Size]) {
+  require @items.has(landmark) and are_words_of(@items[landmark].text, slips)
+
+  claim changes_only(landmark, old self, self)
+  claim @items[landmark] == Item { ..(old @items)[landmark], weak_words: slips }
+
+  @items[landmark].weak_words = copy slips
 }
 
 pub fn House.record(edit self, landmark: Landmark, answer: Answer, today: Day) {

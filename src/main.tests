@@ -97,6 +97,14 @@ test "a sound house is read" with scenarios {
   })
 }
 
+test "an older house opens with no weak words" with scenarios {
+  on_machine(() => {
+    write_file(saved_path, sound_house)
+    quit(open("lists/planets.txt", "5 new"))
+    expect saved_house().items.all((_, item) => item.weak_words.is_empty())
+  })
+}
+
 test "a damaged house is left as it is" with scenarios {
   (sound, broken, reason) = each(
     (sound_house, "", "must be JSON"),
@@ -128,6 +136,10 @@ test "a damaged house is left as it is" with scenarios {
       `"route":[9],"full_route":[9,11,2]`,
       "the full_route of b passes landmark 2, which has no item",
     ),
+    (`"text":"y"`, `"text":"y","weak_words":[1]`, "the weak_words at landmark 3 aren't"),
+    (`"text":"y"`, `"text":"y y","weak_words":[0,0]`, "the weak_words at landmark 3 aren't"),
+    (`"text":"y"`, `"text":"y y","weak_words":[1,0]`, "the weak_words at landmark 3 aren't"),
+    (`"text":"y"`, `"text":"y","weak_words":[-1]`, "weak_words"),
     (`["",""]`, `[""]`, "floors[0]"),
     (`"seed":1`, `"seed":1,"attic":[]`, "a newer one may have saved it"),
   )

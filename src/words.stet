@@ -22,6 +22,11 @@ fn is_opening(c: Char) -> Bool {
 
 pub fn are_in(text: Str) -> Bool { text.chars.any(c => is_typed(c)) }
 
+// A saved house is checked with this and not with `cut`, since it has to be proved not to panic.
+pub fn count(text: Str) -> Size {
+  unicode.split_where(text, c => is_divider(c)).count(piece => are_in(piece))
+}
+
 // Shares what lies between two words. The second gets whatever would hint at it: the space before
 // it, a sign or a quote that touches it, and an opening bracket.
 fn share(gap: Str) -> (Str, Str) {
@@ -58,12 +63,12 @@ pub fn Word.keys(self) -> List<Char> { @spelling.char_list().flat_map(c => keys_
 
 pub fn Word.has_digit(self) -> Bool { @spelling.chars.any(c => unicode.is_digit(c)) }
 
-// The word as far as the last letter that its first `count` keys spell.
-pub fn Word.beginning(self, count: Size) -> Text {
+// The word as far as the last letter that its first `typed` keys spell.
+pub fn Word.beginning(self, typed: Size) -> Text {
   var shown = "", held_back = copy @before, needed = 0
   for c in @spelling.chars {
     needed += keys_for(c).size
-    if needed > count { break }
+    if needed > typed { break }
     held_back.push_char(c)
     if is_typed(c) or is_accent(c) { shown.add(replace(edit held_back, "")) }
   }

@@ -22,14 +22,14 @@ test "the words are the pieces between spaces and dashes that have a letter or a
   expected = signs
     .split_where(sign => sign is :space | :hyphen | :dash)
     .map(piece => piece.count(sign => sign is :letter | :accented | :digit))
-    .filter(count => count > 0)
+    .filter(keys => keys > 0)
   expect cut(text_of(signs)).map(word => word.keys().size) == expected
 }
 
 test "cutting loses nothing, and leaves no letter outside a word" (signs: List<Sign>, other: Text) {
   text = text_of(signs) + other
   words = cut(text)
-  expect are_in(text) == not words.is_empty()
+  expect are_in(text) == not words.is_empty() and count(text) == words.size
   expect words.is_empty() or words.map(word => word.text()).join("") == text
   expect words.all(word => not are_in(word.before + word.after) and not word.keys().is_empty())
 }
@@ -54,7 +54,7 @@ test "every letter and digit has a key" {
 
 fn beginnings(text: Str) -> Text {
   word = cut(text)[0]
-  List.filled_by(word.keys().size, count => word.beginning(count)).join("|")
+  List.filled_by(word.keys().size, typed => word.beginning(typed)).join("|")
 }
 
 test beginnings {
