@@ -13,6 +13,7 @@ import ./item { Item, wording }
 import ./landmarks { room_of }
 import ./material { Line, Split, texts_of }
 import ./numbering
+import ./recital { Recital }
 import ./rooms
 import ./schedule { Answer, Day, Schedule }
 import ./tour { Phase, Tour }
@@ -30,7 +31,7 @@ pub type App {
 }
   claim every method { keeps_places(old @house, @house) }
   // Only these methods change an item, and each of them claims how. `take_step` is their helper.
-  claim every method except [load, place, answer, finish_reminder, take_step] {
+  claim every method except [load, place, answer, record_verdict, finish_reminder, take_step] {
     identical(@house.items, old @house.items)
   }
   // No change to the house escapes being saved.
@@ -252,6 +253,19 @@ pub fn App.reveal(edit self) {
   @take_step((edit tour, edit _) => tour.reveal())
 }
 
+pub fn App.recital(self) -> read Recital? {
+  tour = try @tour
+  if tour.phase is :reciting(recital) { recital } else { none }
+}
+
+pub fn App.start_recital(edit self) {
+  @take_step((edit tour, edit house) => tour.start_recital(house))
+}
+
+pub fn App.press(edit self, key: Char) { @take_step((edit tour, edit _) => tour.press(key)) }
+pub fn App.give_word(edit self) { @take_step((edit tour, edit _) => tour.give_word()) }
+pub fn App.show_reminder(edit self) { @take_step((edit tour, edit _) => tour.show_reminder()) }
+
 pub fn App.place(edit self, today: Day) {
   claim old @tour is some(before)
     and before.rescheduled(old @house, @house, Schedule.new(today))
@@ -302,4 +316,10 @@ pub fn App.answer(edit self, answer: Answer, today: Day) {
   if has_moved_on and not rooms.survey(@house, floor, today)[room].is_open {
     @notice = "The last door stayed shut, so you came round by the back stairs."
   }
+}
+
+pub fn App.record_verdict(edit self, today: Day) {
+  verdict = @recital()?.verdict() else panic("she isn't reciting")
+  @take_step((edit tour, edit house) => tour.keep_recital(edit house))
+  @answer(verdict, today)
 }

@@ -4,6 +4,8 @@ import extra/tui { Style }
 import ./app { App }
 import ./house { House }
 import ./landmarks { look_of, room_name, room_of }
+import ./marks
+import ./recital { Recital }
 import ./scene
 import ./schedule { Day }
 import ./tour { Tour }
@@ -23,27 +25,76 @@ fn show_heading(house: House, tour: Tour) {
   })
 }
 
-table prompt(phase: tour.Phase) -> Str {
-  :studying         => "Something new. Picture it here, as vividly as you can:"
-  :recalling        => "What belongs here? Say it to yourself before you look."
-  :checking         => "Did you have it?"
-  :at_door or :over => "You know all that's in this room, and the door swings open."
+fn describe_recital(recital: Recital) -> Text {
+  if recital.was_wrong { return "Wrong key. Try again, or press Tab for the word." }
+  if not recital.is_finished() {
+    return "Type each word's first letter, or all of a number or a very short item."
+  }
+
+  verdict = if recital.verdict() is :remembered { "Recalled" } else { "Missed" }
+  "{verdict}, with {recital.slips.size.with_noun("slip")} in {recital.words.size.with_noun("word")}."
+}
+
+fn prompt(phase: tour.Phase) -> Text {
+  match phase {
+    :studying => "Something new. Picture it here, as vividly as you can:"
+    :recalling => "What belongs here? Say it to yourself before you look."
+    :reciting(recital) => describe_recital(recital)
+    :checking => "Did you have it?"
+    :at_door | :over => "You know all that's in this room, and the door swings open."
+  }
+}
+
+fn show_reminder(reminder: Str) {
+  ui.text("Your reminder: {reminder}", Style { color: :cyan, italic: true })
+}
+
+fn handle_scrolling(name: Str, is_named: Bool) {
+  help = if is_named { "scroll" } else { "" }
+  if ui.is_pressed(:up, help: help) { ui.scroll_by(name, -1) }
+  if ui.is_pressed(:down, help: help) { ui.scroll_by(name, 1) }
 }
 
 // Take the item's words only from its card, which is proved to hide them until they're revealed.
-fn show_card(house: House, tour: Tour) {
+fn show_card(house: House, tour: Tour, notice: Str) {
   card = tour.card(house)
-  ui.text(prompt(tour.phase), if card.text is none { Style {} } else { quiet })
-  if card.text is some(text) {
-    label = house.floors[tour.stop().floor].labels[tour.stop().line]
-    ui.text("{label} {text}".trim(), Style { bold: true })
-  }
+  is_verdict = tour.phase is :reciting(_)
 
-  if not card.reminder.is_empty() {
-    ui.text("Your reminder: {card.reminder}", Style { color: :cyan, italic: true })
-  }
+  // A new name for each card makes it start from its top.
+  name = "card {tour.at} {prompt(tour.phase)}"
+  handle_scrolling(name, is_named: is_verdict)
+  ui.scroll(name, takes_focus: false, () => {
+    ui.text(prompt(tour.phase), if card.text is none or is_verdict { Style {} } else { quiet })
+    if card.text is some(text) {
+      label = house.floors[tour.stop().floor].labels[tour.stop().line]
+      ui.styled_text(marks.runs(label, text, card.marks, Style { bold: true }))
+    }
 
-  if card.outline is some(outline) { ui.text(outline) }
+    if not card.reminder.is_empty() { show_reminder(card.reminder) }
+    if card.outline is some(outline) { ui.text(outline) }
+    if not notice.is_empty() { ui.text(notice, quiet) }
+  })
+}
+
+// Only her words scroll here, so that a wrong key and her place are both in view.
+fn show_recital(house: House, tour: Tour, recital: Recital, notice: Str) {
+  card = tour.card(house)
+  ui.label(prompt(tour.phase), if recital.was_wrong { ui.theme().error } else { quiet })
+  ui.with_size((_, rows) => {
+    if not card.reminder.is_empty() {
+      ui.column(height: :at_most(max(rows - 1, 0)), () => show_reminder(card.reminder))
+    } else if tour.hint is :reminder {
+      ui.label("You have no reminder here.", quiet)
+    }
+
+    // A new name after each key brings it back to its end.
+    name = "recital {tour.at} {recital.done} {recital.typed} {recital.was_wrong}"
+    handle_scrolling(name, is_named: false)
+    ui.scroll_list(name, 1, follows_end: true, takes_focus: false, _ => {
+      ui.text(card.recited, Style { bold: true })
+      if not notice.is_empty() { ui.text(notice, quiet) }
+    })
+  })
 }
 
 fn card_title(house: House, tour: Tour) -> Text {
@@ -51,12 +102,38 @@ fn card_title(house: House, tour: Tour) -> Text {
   "The {look_of(house.seed, tour.landmark(house)).name()}"
 }
 
-fn handle_keys(edit app: App, phase: tour.Phase, today: Day) {
+fn handle_moves(edit app: App) {
+  if ui.is_pressed(:left, help: "back") { return app.go_back() }
+  if ui.is_pressed(:right, help: "skip") { app.go_on() }
+}
+
+fn handle_typing(edit app: App) {
+  if ui.is_pressed(:tab, help: "give word") { return app.give_word() }
+  if ui.is_pressed(:char('?'), help: "reminder") { return app.show_reminder() }
+  ui.on_event(event => {
+    :key(:char(key), :plain) = event else return false
+    app.press(key)
+    true
+  })
+
+  handle_moves(edit app)
+}
+
+fn handle_keys(edit app: App, tour: Tour, today: Day) {
+  phase = tour.phase
   match phase {
     :studying => if ui.is_pressed(:char(' '), help: "go on") { return app.place(today) }
     :recalling => {
       if ui.is_pressed(:char(' '), help: "reveal") { return app.reveal() }
       if ui.is_pressed(:char('h'), help: "hint") { return app.take_hint() }
+      if tour.can_recite(app.house) and ui.is_pressed(:char('r'), help: "recite") {
+        return app.start_recital()
+      }
+    }
+    :reciting(recital) if not recital.is_finished() => handle_typing(edit app)
+    :reciting(_) => {
+      if ui.is_pressed(:char(' '), help: "record") { return app.record_verdict(today) }
+      if ui.is_pressed(:backspace, help: "grade it myself") { return app.reveal() }
     }
     :checking => {
       if ui.is_pressed(:char('y'), help: "I had it") { return app.answer(:remembered, today) }
@@ -69,11 +146,7 @@ fn handle_keys(edit app: App, phase: tour.Phase, today: Day) {
     return app.start_reminder()
   }
 
-  if phase is :studying | :recalling {
-    if ui.is_pressed(:left, help: "back") { return app.go_back() }
-    if ui.is_pressed(:right, help: "skip") { return app.go_on() }
-  }
-
+  if phase is :studying | :recalling { handle_moves(edit app) }
   if ui.is_pressed(:escape, help: "leave") { app.leave_walk() }
 }
 
@@ -98,21 +171,18 @@ pub fn show(edit app: App, today: Day, columns: Size, rows: Size) {
   }
 
   ui.panel(card_title(app.house, current), height: :fill, padding: (1, 0), () => {
-    // A new name for each card makes it start from its top.
-    card = "card {current.at} {current.phase}"
-    if ui.is_pressed(:up) { ui.scroll_by(card, -1) }
-    if ui.is_pressed(:down) { ui.scroll_by(card, 1) }
-    ui.scroll(card, takes_focus: false, () => {
-      show_card(app.house, current)
-      if not app.notice.is_empty() { ui.text(app.notice, quiet) }
-    })
+    if current.phase is :reciting(recital) and not recital.is_finished() {
+      show_recital(app.house, current, recital, app.notice)
+    } else {
+      show_card(app.house, current, app.notice)
+    }
   })
 
   is_swinging = current.phase is :at_door and app.door_swing < scene.door_width
   if is_swinging and ui.every("swing", 120ms) { app.door_swing += 1 }
 
   if app.draft is none {
-    handle_keys(edit app, current.phase, today)
+    handle_keys(edit app, current, today)
   } else {
     edit_reminder(edit app, today)
   }

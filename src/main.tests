@@ -4,6 +4,7 @@ import extra/tui
 import server/scenarios {
   HostProcess, becomes_true, read_file, run_command, start_command, write_file,
 }
+import ./visitor
 
 const saved_path = "/home/ann/.local/share/memory-house/house.json"
 
@@ -456,5 +457,36 @@ test "a route that passes a landmark twice is named, and so is the file" with sc
     expect_refusal("", saved_path)
     expect_refusal("", "week1 passes landmark 3 twice")
     expect read_file(saved_path) == damaged
+  })
+}
+
+test "weak words are marked after a restart, and a verdict that she leaves isn't saved"
+    with scenarios {
+  on_machine(() => {
+    write_file("speech.txt", visitor.address)
+    keys = "fsz{visitor.first_sentence_keys[2..]}"
+    placing = open("--split sentences speech.txt", "10 new")
+    press(placing, "\r{" ".repeat(10)}", "10 placed")
+    quit(placing)
+    before = read_file(saved_path)
+
+    leaving = open("", "10 to recall")
+    press(leaving, "\rr{keys}", "Recalled, with 1 slip")
+    press(leaving, "\x1b", "10 to recall")
+    quit(leaving)
+    expect read_file(saved_path) == before
+
+    recording = open("", "10 to recall")
+    press(recording, "\rr{keys} ", "stop 2 of 10")
+    scenarios.wait(1s)
+    scenarios.power_loss()
+
+    program = open("", "9 to recall")
+    press(program, "p", "What belongs here?")
+    expect visitor.card_on(screen(program))
+      == "What belongs here? Say it to yourself before you look."
+    press(program, " ", "Four score [and] seven")
+    expect visitor.card_on(screen(program)).count("[") == 1
+    quit(program)
   })
 }

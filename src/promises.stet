@@ -79,6 +79,7 @@ pub fn walk_to_the_end(edit app: App, today: Day, answers: Map<Size, Answer>) ->
     match tour.phase {
       :studying => app.place(today)
       :recalling => app.reveal()
+      :reciting(_) => app.reveal()
       :checking => app.answer(answers.get(tour.at) else :missed, today)
       :at_door | :over => app.go_on()
     }

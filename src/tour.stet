@@ -3,15 +3,18 @@ import ./hints { Hint }
 import ./house { House, changes_only }
 import ./item { Item }
 import ./landmarks { Landmark, room_of }
+import ./recital { Recital }
 import ./rooms
 import ./schedule { Answer, Day, Schedule }
 import ./walk { Stop }
+import ./words
 
 pub type Phase =
-  | studying   // looking at a new item
-  | recalling  // trying to think of a hidden one
-  | checking   // comparing it with what she thought
-  | at_door    // watching the door that she has just opened
+  | studying           // looking at a new item
+  | recalling          // trying to think of a hidden one
+  | reciting(Recital)  // typing it, or looking at the verdict once that's finished
+  | checking           // comparing it with what she thought
+  | at_door            // watching the door that she has just opened
   | over
 
 pub type Tour {
@@ -111,31 +114,87 @@ pub fn Tour.place(edit self, edit house: House, today: Day) {
 
 pub fn Tour.take_hint(edit self, house: House) { @hint = @hint.next(@item(house)) }
 
-// What the screen may show of an item.
-pub data Card { text: Text? = none, reminder: Text = "", outline: Text? = none }
+pub fn Tour.can_recite(self, house: House) -> Bool {
+  @phase is :recalling and @hint is not :outline and words.are_in(@item(house).text)
+}
+
+pub fn Tour.start_recital(edit self, house: House) {
+  require @can_recite(house)
+
+  @phase = :reciting(Recital.new(@item(house).text))
+}
+
+pub fn Tour.press(edit self, key: Char) {
+  :reciting(recital) = edit @phase else panic("she isn't reciting")
+  recital.press(key)
+}
+
+pub fn Tour.give_word(edit self) {
+  :reciting(recital) = edit @phase else panic("she isn't reciting")
+  recital.give_word()
+}
+
+// Unlike `take_hint`, this never goes on to the first letters.
+pub fn Tour.show_reminder(edit self) {
+  require @phase is :reciting(_)
+
+  @hint = :reminder
+}
+
+// What the screen may show of an item. `marks` are positions in the words of `text`.
+pub data Card {
+  text: Text? = none,
+  marks: List<Size> = [],
+  reminder: Text = "",
+  outline: Text? = none,
+  recited: Text = "",
+}
 
 pub fn Tour.card(self, house: House) -> Card {
   claim @item_in(house) is some(item) and match @phase {
-    :studying | :checking => result == Card { text: item.text, reminder: item.reminder }
+    :studying | :checking => result
+      == Card { text: item.text, marks: item.weak_words, reminder: item.reminder }
+    :reciting(recital) if recital.done == recital.words.size => result
+      == Card { text: item.text, marks: recital.slips, reminder: item.reminder }
+    :reciting(recital) => result == Card {
+      recited: recital.shown(),
+      reminder: if @hint is :nothing { "" } else { item.reminder },
+    }
     :recalling if @hint is not :nothing => result.text is none
+      and result.recited == ""
       and result.reminder == item.reminder
       and (result.outline is none) == (@hint is :reminder)
     else => result == Card {}
   }
 
-  Item { text, reminder, .. } = @item(house)
+  Item { text, reminder, weak_words, .. } = @item(house)
   match (@phase, @hint) {
-    (:studying | :checking, _) => Card { text, reminder }
+    (:studying | :checking, _) => Card { text, marks: weak_words, reminder }
+    (:reciting(recital), _) if recital.is_finished() => Card {
+      text,
+      marks: recital.slips,
+      reminder,
+    }
+    (:reciting(recital), :nothing) => Card { recited: recital.shown() }
+    (:reciting(recital), _) => Card { recited: recital.shown(), reminder }
     (:recalling, :reminder) => Card { reminder }
     (:recalling, :outline) => Card { reminder, outline: hints.outline(text) }
     (:recalling, :nothing) | (:at_door | :over, _) => Card {}
   }
 }
 
+// At a verdict, this throws the recital away.
 pub fn Tour.reveal(edit self) {
-  require @phase is :recalling
+  require @phase is :recalling or @phase is :reciting(recital) and recital.is_finished()
 
   @phase = :checking
+}
+
+// Keeps the slips of a finished recital, and leaves the item ready for its answer.
+pub fn Tour.keep_recital(edit self, edit house: House) {
+  :reciting(recital) = @phase else panic("she isn't reciting")
+  house.set_weak_words(@landmark(house), recital.slips)
+  @reveal()
 }
 
 pub fn Tour.condition(self, house: House, today: Day) -> rooms.Condition {

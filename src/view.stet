@@ -18,7 +18,8 @@ pub fn show(edit app: App, today: Day, warning: Str = "") {
       }
 
       if not warning.is_empty() { ui.label(warning, ui.theme().error) }
-      if app.draft is none and ui.is_pressed(:char('q'), help: "quit") { ui.quit() }
+      takes_letters = app.draft is not none or app.recital() is not none
+      if not takes_letters and ui.is_pressed(:char('q'), help: "quit") { ui.quit() }
       ui.key_help()
     })
 

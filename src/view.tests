@@ -1,33 +1,12 @@
-// A Session runs the view with no terminal.
 import json
 import ./house { House }
 import ./item { Item }
 import ./landmarks { Landmark, look_of }
 import ./schedule { Answer, Schedule }
+import ./visitor { Visitor, down, escape, left, right, up, visitor_with }
 import ./walk
 
 const planets = "1. Mercury\n2. Venus\n3. Earth\n4. Mars\n5. Jupiter"
-const escape = "\x1b"
-const up = "\x1b[A"
-const down = "\x1b[B"
-const left = "\x1b[D"
-const right = "\x1b[C"
-
-type Visitor { app: App, session: ui.Session, today: Day = 100 }
-
-fn visitor_with(list: Str, size: (Int, Int) = (80, 24)) -> Visitor {
-  var app = App.new(House.new(7))
-  if not list.is_empty() { app.load("planets", list) }
-  Visitor { app, session: ui.Session.new(size) }
-}
-
-// Returns the text on the screen after these keys are typed.
-fn Visitor.press(edit self, keys: Str) -> Text {
-  @session.send_keys(keys)
-  frame =
-    @session.render((edit provider) => with ui.View = edit provider { show(edit @app, @today) })
-  frame.text()
-}
 
 // She has placed the five planets, and is outside again.
 fn settled_visitor() -> Visitor {
