@@ -174,9 +174,9 @@ pub fn App.remove_list(edit self, floor: Size) {
 }
 
 // She's at the first of these stops, if there are any.
-spec fn App.has_set_out(self, stops: [Stop]) -> Bool {
+spec fn App.has_set_out(self, stops: [Stop], is_run_through: Bool) -> Bool {
   tour = @tour else return stops.is_empty()
-  tour.stops == stops and tour.has_arrived(0, @house)
+  tour.stops == stops and tour.is_run_through == is_run_through and tour.has_arrived(0, @house)
 }
 
 // She's at the stop after the one in `before`, or outside if that was the last.
@@ -193,17 +193,39 @@ spec fn App.is_still_at(self, before: Tour, phase: Phase) -> Bool {
 }
 
 pub fn App.start_practice(edit self, floor: Size) {
-  claim identical(@house, old @house) and @has_set_out(walk.whole_floor(@house, floor))
+  claim identical(@house, old @house)
+    and @has_set_out(walk.whole_floor(@house, floor), is_run_through: false)
 
   @tour = Tour.start(walk.whole_floor(@house, floor), @house)
   @notice.clear()
 }
 
 pub fn App.start_todays_walk(edit self, today: Day) {
-  claim identical(@house, old @house) and @has_set_out(walk.todays_walk(@house, today))
+  claim identical(@house, old @house)
+    and @has_set_out(walk.todays_walk(@house, today), is_run_through: false)
 
   @tour = Tour.start(walk.todays_walk(@house, today), @house)
   @notice.clear()
+}
+
+pub fn App.start_run_through(edit self, floor: Size) {
+  claim identical(@house, old @house)
+  claim @has_set_out(walk.whole_floor(@house, floor), is_run_through: true)
+
+  @tour = Tour.start(walk.whole_floor(@house, floor), @house, is_run_through: true)
+  @notice.clear()
+}
+
+pub fn App.start_weak_run_through(edit self, floor: Size) {
+  claim identical(@house, old @house)
+  claim @has_set_out(walk.weak_stops(@house, floor), is_run_through: true)
+
+  @tour = Tour.start(walk.weak_stops(@house, floor), @house, is_run_through: true)
+  @notice = if @tour is none {
+    "There are no weak words in {@house.floors[floor].name}."
+  } else {
+    ""
+  }
 }
 
 pub fn App.leave_walk(edit self) {

@@ -5,6 +5,7 @@ import ./house { House }
 import ./rooms { Condition }
 import ./scene { dust_gray, lamplight }
 import ./schedule { Day }
+import ./walk
 
 const widest = 64
 const roof_rows = 5
@@ -155,7 +156,9 @@ pub fn paint(edit frame: Frame, house: House, chosen: Size, today: Day) {
     top -= rows_per_floor
     route = house.floors[floor].route
     due = route.count(landmark => house.items[landmark].is_due(today))
-    status = "{route.size.with_noun("item")}, {due} due"
+    weak = walk.weak_stops(house, floor).size
+    var status = "{route.size.with_noun("item")}, {due} due"
+    if weak > 0 { status.add(", {weak} weak") }
     windows = rooms.survey(house, floor, today).values().map(condition => window_of(condition))
     paint_walls(edit frame, plot, top)
     paint_sign(edit frame, plot, top, house.floors[floor].name, status, first + at == chosen)

@@ -1,14 +1,12 @@
 // Reciting at a stop, from the keys to the screen.
 import ./rooms
 import ./visitor {
-  Visitor, address, backspace, card_on, down, eight_planets, escape, first_sentence_keys, left,
-  right, settled_with, up,
+  Visitor, address, backspace, down, eight_planets, escape, first_sentence_keys, left, right,
+  settled_with, up,
 }
 
 const typing = "Type each word's first letter, or all of a number or a very short item."
 const wrong = "Wrong key. Try again, or press Tab for the word."
-
-fn Visitor.card(edit self, keys: Str) -> Text { card_on(@press(keys)) }
 
 test "a recital shows each word as she types it, and its slips become the weak words" {
   var visitor = settled_with(address, :sentences)

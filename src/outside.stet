@@ -33,13 +33,16 @@ fn confirm_removal(edit app: App, floor: Size) {
   })
 }
 
+// The names of these keys only just fit in a row of 80 columns.
 fn handle_floor_keys(edit app: App, floor: Size) {
   if app.house.open_floors().size > 1 {
-    if ui.is_pressed(:up, help: "upstairs") { app.choose_above() }
-    if ui.is_pressed(:down, help: "downstairs") { app.choose_below() }
+    if ui.is_pressed(:up, help: "above") { app.choose_above() }
+    if ui.is_pressed(:down, help: "below") { app.choose_below() }
   }
 
   if ui.is_pressed(:char('p'), help: "practice") { app.start_practice(floor) }
+  if ui.is_pressed(:char('r'), help: "recite") { app.start_run_through(floor) }
+  if ui.is_pressed(:char('w'), help: "weak") { app.start_weak_run_through(floor) }
   if ui.is_pressed(:char('x'), help: "remove") { app.is_confirming_removal = true }
   if app.is_confirming_removal { confirm_removal(edit app, floor) }
 }
@@ -49,9 +52,7 @@ pub fn show(edit app: App, today: Day) {
   ui.canvas((edit frame) => facade.paint(edit frame, app.house, app.chosen, today))
   ui.text(app.notice, align: :center)
   ui.text(describe_walk(app.house, stops, today), align: :center)
-  if not stops.is_empty() and ui.is_pressed(:enter, help: "today's walk") {
-    app.start_todays_walk(today)
-  }
+  if not stops.is_empty() and ui.is_pressed(:enter, help: "walk") { app.start_todays_walk(today) }
 
   if app.chosen_floor() is some(floor) { handle_floor_keys(edit app, floor) }
 }

@@ -19,6 +19,7 @@ pub type Phase =
 
 pub type Tour {
   pub readonly stops: List<Stop>,
+  pub readonly is_run_through: Bool = false,  // recitals start without her asking
   pub readonly at: Size = 0,
   pub readonly phase: Phase = :recalling,
   pub readonly hint: Hint = :nothing,
@@ -29,6 +30,7 @@ pub type Tour {
   // Whatever she does, no stop is passed over, and the walk ends only at the last.
   claim every method except [arrive] {
     @stops == old @stops
+      and @is_run_through == old @is_run_through
       and @at <= old @at + 1
       and (@phase is not :over or (old self).phase is :over or old @at + 1 == @stops.size)
   }
@@ -43,12 +45,20 @@ pub spec fn Tour.place_in(self, house: House) -> Landmark? {
 
 pub spec fn Tour.item_in(self, house: House) -> Item? { house.items.get(try @place_in(house)) }
 
-// She has just come to stop `at`. Its item is shown if it's new, and is otherwise hidden.
+// She has just come to stop `at`. Its item is shown if it's new, and is otherwise hidden. In a
+// run-through she's at the start of its recital, if it has words.
 pub spec fn Tour.has_arrived(self, at: Int, house: House) -> Bool {
   @at == at
     and @hint is :nothing
     and @item_in(house) is some(item)
-    and @phase == if item.schedule is none { :studying } else { :recalling }
+    and @phase
+      == if item.schedule is none {
+        :studying
+      } else if @is_run_through and words.are_in(item.text) {
+        :reciting(Recital.new(item.text))
+      } else {
+        :recalling
+      }
 }
 
 pub spec fn Tour.has_left(self, before: Tour, house: House) -> Bool {
@@ -68,12 +78,14 @@ pub spec fn Tour.recorded(self, before: House, after: House, answer: Answer, tod
 }
 
 // Returns none if there's nowhere to go.
-pub fn Tour.start(take stops: List<Stop>, house: House) -> Tour? {
+pub fn Tour.start(take stops: List<Stop>, house: House, is_run_through: Bool = false) -> Tour? {
   claim (result is none) == (old stops).is_empty()
-  claim if result is some(tour) { tour.stops == old stops and tour.has_arrived(0, house) }
+  claim if result is some(tour) {
+    tour.stops == old stops and tour.is_run_through == is_run_through and tour.has_arrived(0, house)
+  }
 
   if stops.is_empty() { return none }
-  var tour = Tour { stops }
+  var tour = Tour { stops, is_run_through }
   tour.arrive(0, house)
   tour
 }
@@ -86,6 +98,7 @@ fn Tour.arrive(edit self, at: Size, house: House) {
   @at = at
   @hint = :nothing
   @phase = if @item(house).is_new() { :studying } else { :recalling }
+  if @is_run_through and @can_recite(house) { @start_recital(house) }
 }
 
 // Whatever she passes without an answer stays due.

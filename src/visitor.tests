@@ -50,6 +50,8 @@ pub fn card_on(screen: Str) -> Text {
     .join(" ")
 }
 
+pub fn Visitor.card(edit self, keys: Str) -> Text { card_on(@press(keys)) }
+
 pub const eight_planets: Str = embed "../examples/planets.txt"
 pub const address: Str = embed "../examples/gettysburg.txt"
 pub const first_sentence_keys = "fsasyaofbfotcannciladttptamace"

@@ -46,3 +46,28 @@ pub fn whole_floor(house: House, floor: Size) -> List<Stop> {
 
   List.filled_by(house.floors[floor].route.size, line => Stop { floor, line })
 }
+
+spec fn is_weak(house: House, stop: Stop) -> Bool {
+  house.floors.get(stop.floor) is some(floor)
+    and floor.route.get(stop.line) is some(landmark)
+    and house.items.get(landmark) is some(item)
+    and item.weak_words.size > 0
+}
+
+// A walk past the lines of one list that have weak words.
+pub fn weak_stops(house: House, floor: Size) -> List<Stop> {
+  claim every stop: Stop {
+    result.has(stop) == (stop.floor == floor and is_weak(house, stop))
+  }
+
+  claim every b in 0..result.size {
+    every a in 0..b { comes_before(result[a], result[b]) }
+  }
+
+  var stops = List<Stop>()
+  for line, landmark in house.floors[floor].route {
+    if not house.items[landmark].weak_words.is_empty() { stops.push(Stop { floor, line }) }
+  }
+
+  stops
+}
