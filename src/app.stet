@@ -14,6 +14,7 @@ import ./landmarks { room_of }
 import ./material { Line, Split, texts_of }
 import ./numbering
 import ./recital { Recital }
+import ./report { Report }
 import ./rooms
 import ./schedule { Answer, Day, Schedule }
 import ./tour { Phase, Tour }
@@ -21,10 +22,11 @@ import ./walk { Stop }
 
 pub type App {
   pub readonly house: House,
-  pub readonly tour: Tour? = none,  // none while she's outside, looking at the house
-  pub readonly notice: Text = "",   // what has just happened
-  pub draft: Text? = none,          // the reminder that she's writing
-  pub readonly chosen: Size = 0,    // a position among the open floors
+  pub readonly tour: Tour? = none,      // none while she's outside, looking at the house
+  pub readonly report: Report? = none,  // shown between a run-through and going outside
+  pub readonly notice: Text = "",       // what has just happened
+  pub draft: Text? = none,              // the reminder that she's writing
+  pub readonly chosen: Size = 0,        // a position among the open floors
   pub is_confirming_removal: Bool = false,
   pub door_swing: Size = 0,  // how far the door that she has just opened has moved
   pub readonly is_saved: Bool = true,
@@ -118,7 +120,10 @@ pub fn App.load(edit self, name: Str, contents: Str, asked: Split? = none) {
   corrected = corrections.apply(edit @house, name, lines)
   if corrected == 0 and @house.is_name_taken(name, lines, split) { fail NameTaken { name } }
 
-  @tour = none  // Its stops would be lines of the old list.
+  // Their stops would be lines of the old list.
+  @tour = none
+  @report = none
+
   spec mended = @house
   floor = @house.load(name, lines, split)
   prove leaves_the_rest(old @house, @house, floor, lines) by {
@@ -231,8 +236,12 @@ pub fn App.start_weak_run_through(edit self, floor: Size) {
 pub fn App.leave_walk(edit self) {
   claim identical(@house, old @house) and @tour is none
 
-  if @tour.take() is some(tour) { @notice = tour.summary() }
+  tour = @tour.take() else return
+  @notice = tour.summary()
+  @report = tour.report
 }
+
+pub fn App.close_report(edit self) { @report = none }
 
 fn App.take_step(edit self, step: fn(edit Tour, edit House)) {
   edit tour = @tour else panic("she isn't on a walk")
@@ -241,6 +250,7 @@ fn App.take_step(edit self, step: fn(edit Tour, edit House)) {
   step(edit tour, edit @house)
   if tour.phase is :over {
     @notice = tour.summary()
+    @report = tour.report
     @tour = none
   }
 }

@@ -49,7 +49,7 @@ fn show_reminder(reminder: Str) {
   ui.text("Your reminder: {reminder}", Style { color: :cyan, italic: true })
 }
 
-fn handle_scrolling(name: Str, is_named: Bool) {
+pub fn handle_scrolling(name: Str, is_named: Bool) {
   help = if is_named { "scroll" } else { "" }
   if ui.is_pressed(:up, help: help) { ui.scroll_by(name, -1) }
   if ui.is_pressed(:down, help: help) { ui.scroll_by(name, 1) }

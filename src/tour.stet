@@ -4,6 +4,7 @@ import ./house { House, changes_only }
 import ./item { Item }
 import ./landmarks { Landmark, room_of }
 import ./recital { Recital }
+import ./report { Report }
 import ./rooms
 import ./schedule { Answer, Day, Schedule }
 import ./walk { Stop }
@@ -26,6 +27,7 @@ pub type Tour {
   pub readonly placed: Size = 0,
   pub readonly remembered: Size = 0,
   pub readonly missed: Size = 0,
+  pub readonly report: Report? = none,  // none until a run-through has recorded a recital
 } where at < stops.size
   // Whatever she does, no stop is passed over, and the walk ends only at the last.
   claim every method except [arrive] {
@@ -207,6 +209,12 @@ pub fn Tour.reveal(edit self) {
 pub fn Tour.keep_recital(edit self, edit house: House) {
   :reciting(recital) = @phase else panic("she isn't reciting")
   house.set_weak_words(@landmark(house), recital.slips)
+  if @is_run_through {
+    var report = @report.take() else Report.new()
+    report.add(@stop(), recital)
+    @report = report
+  }
+
   @reveal()
 }
 

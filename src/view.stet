@@ -4,6 +4,7 @@ import extra/term_ui as ui
 import ./app { App }
 import ./inside
 import ./outside
+import ./report_screen
 import ./scene
 import ./schedule { Day }
 
@@ -11,7 +12,9 @@ pub fn show(edit app: App, today: Day, warning: Str = "") {
   ui.with_size((columns, rows) => ui.row(height: :fill, () => {
     ui.spacer()
     ui.column(width: :fixed(min(columns, scene.width)), () => {
-      if app.tour is none {
+      if app.report is not none {
+        report_screen.show(edit app)
+      } else if app.tour is none {
         outside.show(edit app, today)
       } else {
         inside.show(edit app, today, columns, rows)
