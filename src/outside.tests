@@ -140,3 +140,10 @@ test "a long report scrolls, and takes none of the keys for outside" {
   expect visitor.press(down.repeat(100)).contains("[fact29]")
   expect visitor.press(up.repeat(100)) == top
 }
+
+test "the report writes both of its large numbers alike" {
+  var visitor = settled_with("word ".repeat(1000))
+  _ = visitor.press("r")
+  for _ in 0..1000 { visitor.app.press('w') }
+  expect visitor.recite("").contains("1,000 of 1,000 words right")
+}

@@ -20,7 +20,10 @@ fn show_stumble(house: House, stumble: Stumble) {
 pub fn show(edit app: App) {
   report = app.report else return
   ui.panel("Your run-through", height: :fill, padding: (1, 0), () => {
-    ui.text("{report.right} of {report.recited.with_noun("word")} right.", Style { bold: true })
+    ui.text("{report.right.with_commas()} of {report.recited.with_noun("word")} right.", Style {
+      bold: true,
+    })
+
     inside.handle_scrolling("report", is_named: true)
     ui.scroll_list("report", report.stumbles.size, takes_focus: false, at => {
       show_stumble(app.house, report.stumbles[at])
