@@ -182,3 +182,34 @@ for shape, lines in {
             remove_top_list("--house", shape)  # Otherwise the digits would be another list.
         load_in_time(shape, version)
     print(f"{shape}: {time.monotonic() - started:.1f} s")
+
+
+def open_with_weak_words(folder, lines, weak_words):
+    load_in_time(folder, lines)
+    with open(f"{folder}/house.json") as file:
+        house = json.load(file)
+    for _, item in house["items"]:
+        item.update(schedule={"due": 0}, weak_words=weak_words)
+    with open(f"{folder}/house.json", "w") as file:
+        json.dump(house, file)
+    visit = Visit("--house", folder)
+    visit.press("", f"{len(lines)} weak")
+    return visit
+
+
+# Reciting works in one huge item, and in a huge list where every item has weak words.
+started = time.monotonic()
+visit = open_with_weak_words("epic", [" ".join(facts)], list(range(0, 150_000, 2)))
+visit.press("p ", "[Fact] number [0] Fact [number] 1")
+visit.press("\x1b", "1 weak")
+visit.press("wfn0f\t1", "Fact number 0 Fact number 1")
+visit.press("\x1b", "1 weak")
+visit.quit()
+
+visit = open_with_weak_words("drill", facts, [1])
+visit.press("w\tnumber0", "Missed, with 1 slip in 3 words")
+visit.press(" fact", "stop 2 of 50000")
+visit.press("\x1b", "2 of 3 words right")
+visit.press("\x1b", "50000 weak")
+visit.quit()
+print(f"reciting: {time.monotonic() - started:.1f} s")
