@@ -19,6 +19,7 @@ import ./rooms
 import ./schedule { Answer, Day, Schedule }
 import ./tour { Phase, Tour }
 import ./walk { Stop }
+import ./words
 
 pub type App {
   pub readonly house: House,
@@ -48,6 +49,16 @@ pub type App {
   claim every method except [reveal, take_step] {
     @tour?.phase != :checking
       or @tour?.stop() == (old @tour)?.stop() and (old @tour)?.phase == :checking
+  }
+  // A recital is of the item at her stop, and gets further only by a key or by asking for a word.
+  claim if @tour is some(tour) and tour.phase is :reciting(recital) {
+    tour.item_in(@house) is some(item) and recital.words == words.cut(item.text)
+  }
+  claim every method except [press, give_word, take_step] {
+    if @tour is some(tour) and tour.phase is :reciting(recital) {
+      recital.is_fresh()
+        or (tour.stop() == (old @tour)?.stop() and tour.phase == (old @tour)?.phase)
+    }
   }
 
 pub fn App.new(take house: House) -> App { App { house } }
@@ -187,7 +198,9 @@ spec fn App.has_set_out(self, stops: [Stop], is_run_through: Bool) -> Bool {
 // She's at the stop after the one in `before`, or outside if that was the last.
 spec fn App.has_left(self, before: Tour) -> Bool {
   tour = @tour else return before.at + 1 == before.stops.size
-  tour.stops == before.stops and tour.has_arrived(before.at + 1, @house)
+  tour.stops == before.stops
+    and tour.is_run_through == before.is_run_through
+    and tour.has_arrived(before.at + 1, @house)
 }
 
 spec fn App.is_still_at(self, before: Tour, phase: Phase) -> Bool {
@@ -291,12 +304,44 @@ pub fn App.recital(self) -> read Recital? {
 }
 
 pub fn App.start_recital(edit self) {
+  claim identical(@house, old @house)
+  claim old @tour is some(before)
+    and before.hint is not :outline
+    and before.item_in(@house) is some(item)
+    and @is_still_at(before, :reciting(Recital.new(item.text)))
+
+  // allow(slow-guard): It reads one item, as far as its first letter.
   @take_step((edit tour, edit house) => tour.start_recital(house))
 }
 
-pub fn App.press(edit self, key: Char) { @take_step((edit tour, edit _) => tour.press(key)) }
-pub fn App.give_word(edit self) { @take_step((edit tour, edit _) => tour.give_word()) }
-pub fn App.show_reminder(edit self) { @take_step((edit tour, edit _) => tour.show_reminder()) }
+pub fn App.press(edit self, key: Char) {
+  claim identical(@house, old @house)
+  claim old @tour is some(before)
+    and before.phase is :reciting(was)
+    and @tour?.phase is some(:reciting(now))
+    and @is_still_at(before, :reciting(now))
+    and now.has_taken(key, was)
+
+  @take_step((edit tour, edit _) => tour.press(key))
+}
+
+pub fn App.give_word(edit self) {
+  claim identical(@house, old @house)
+  claim old @tour is some(before)
+    and before.phase is :reciting(was)
+    and @tour?.phase is some(:reciting(now))
+    and @is_still_at(before, :reciting(now))
+    and now.has_given_word(was)
+
+  @take_step((edit tour, edit _) => tour.give_word())
+}
+
+pub fn App.show_reminder(edit self) {
+  claim identical(@house, old @house)
+  claim old @tour is some(before) and @is_still_at(before, before.phase)
+
+  @take_step((edit tour, edit _) => tour.show_reminder())
+}
 
 pub fn App.place(edit self, today: Day) {
   claim old @tour is some(before)
@@ -350,7 +395,23 @@ pub fn App.answer(edit self, answer: Answer, today: Day) {
   }
 }
 
+// The item that she has recited is answered as y or n would answer it, and its weak words become
+// that recital's slips. Nothing else in the house changes.
 pub fn App.record_verdict(edit self, today: Day) {
+  claim old @tour is some(was)
+    and was.phase is :reciting(recital)
+    and recital.done == recital.words.size
+    and was.place_in(old @house) is some(landmark)
+    and was.item_in(old @house) is some(item)
+    and item.schedule is some(schedule)
+    and changes_only(landmark, old @house, @house)
+    and @house.items.get(landmark) == Item {
+      ..item,
+      schedule: schedule.after(recital.verdict(), today),
+      weak_words: recital.slips,
+    }
+    and (@has_left(was) or @is_still_at(was, :at_door))
+
   verdict = @recital()?.verdict() else panic("she isn't reciting")
   @take_step((edit tour, edit house) => tour.keep_recital(edit house))
   @answer(verdict, today)

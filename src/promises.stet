@@ -61,8 +61,14 @@ pub fn whole_list_comes_back(
 }
 
 // Takes today's walk to its end, and returns the stops at which she placed an item or answered.
-// Whatever her answers are, that's every stop of the suggested walk, once each and in turn.
-pub fn walk_to_the_end(edit app: App, today: Day, answers: Map<Size, Answer>) -> List<Stop> {
+// Whatever her answers are, that's every stop of the suggested walk, once each and in turn. At
+// the stops in `recites` she recites if she can, and asks for every word.
+pub fn walk_to_the_end(
+  edit app: App,
+  today: Day,
+  answers: Map<Size, Answer>,
+  recites: Set<Size>,
+) -> List<Stop> {
   claim result == walk.todays_walk((old app).house, today)
 
   var visited = List<Stop>()
@@ -75,11 +81,13 @@ pub fn walk_to_the_end(edit app: App, today: Day, answers: Map<Size, Answer>) ->
       visited == stops
     }
 
-    if tour.phase is :studying | :checking { visited.push(tour.stop()) }
+    is_verdict = tour.phase is :reciting(recital) and recital.is_finished()
+    if is_verdict or tour.phase is :studying | :checking { visited.push(tour.stop()) }
     match tour.phase {
       :studying => app.place(today)
+      :recalling if recites.has(tour.at) and tour.can_recite(app.house) => app.start_recital()
       :recalling => app.reveal()
-      :reciting(_) => app.reveal()
+      :reciting(_) => if is_verdict { app.record_verdict(today) } else { app.give_word() }
       :checking => app.answer(answers.get(tour.at) else :missed, today)
       :at_door | :over => app.go_on()
     }

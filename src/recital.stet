@@ -15,13 +15,15 @@ pub type Recital {
   pub readonly slips: List<Size> = [],  // positions in `words`
   pub readonly was_wrong: Bool = false,
 }
-  claim @done <= @words.size
+  claim @done < @words.size or (@done == @words.size and @typed == 0)
   // A word is a slip only once, and only after she has come to it.
   claim every slip in @slips { slip <= @done and slip < @words.size }
   claim every at in 1..@slips.size { @slips[at - 1] < @slips[at] }
   claim every method { @words == old @words }
 
 pub fn Recital.new(text: Str) -> Recital { Recital { words: words.cut(text) } }
+
+pub spec fn Recital.is_fresh(self) -> Bool { @done == 0 and @typed == 0 and @slips.is_empty() }
 
 pub fn Recital.is_finished(self) -> Bool { @done == @words.size }
 
@@ -58,21 +60,29 @@ fn Recital.finish_word(edit self) {
   @was_wrong = false
 }
 
+// Punctuation does nothing, a wrong key only makes a slip, and a right one makes none.
+pub spec fn Recital.has_taken(self, key: Char, before: Recital) -> Bool {
+  (given, needed) = (words.keys_for(key), before.wanted())
+  if given.is_empty() {
+    self == before
+  } else if given.first_items(needed.size) != needed.first_items(given.size) {
+    @was_wrong and @has_slipped(before) and @done == before.done and @typed == before.typed
+  } else if given.size < needed.size {
+    @slips == before.slips and @done == before.done and @typed == before.typed + given.size
+  } else {
+    @slips == before.slips and @done == before.done + 1 and @typed == 0
+  }
+}
+
+pub spec fn Recital.has_given_word(self, before: Recital) -> Bool {
+  @has_slipped(before) and @done == before.done + 1 and @typed == 0
+}
+
 // A key such as œ stands for two, and is right if the word needs only the first of them.
 pub fn Recital.press(edit self, key: Char) {
   require not @is_finished()
 
-  spec given = words.keys_for(key)
-  spec needed = (old self).wanted()
-  claim if given.is_empty() {
-    self == old self
-  } else if given.first_items(needed.size) != needed.first_items(given.size) {
-    @was_wrong and @has_slipped(old self) and @done == old @done and @typed == old @typed
-  } else if given.size < needed.size {
-    self == Recital { ..old self, typed: old @typed + given.size, was_wrong: false }
-  } else {
-    self == Recital { ..old self, done: old @done + 1, typed: 0, was_wrong: false }
-  }
+  claim @has_taken(key, old self)
 
   (keys, wanted) = (words.keys_for(key), @wanted())
   if keys.is_empty() { return }
@@ -89,7 +99,7 @@ pub fn Recital.press(edit self, key: Char) {
 pub fn Recital.give_word(edit self) {
   require not @is_finished()
 
-  claim @has_slipped(old self) and @done == old @done + 1 and @typed == 0
+  claim @has_given_word(old self)
 
   @slip()
   @finish_word()
@@ -99,6 +109,14 @@ pub fn Recital.give_word(edit self) {
 pub fn Recital.shown(self) -> Text {
   said = @words[..@done].map(word => word.text()).join("")
   if @typed == 0 { said } else { said + @words[@done].beginning(@typed) }
+}
+
+// The words that she hasn't begun make no difference to what she sees, nor does their number.
+pub proof fn shows_nothing_ahead(a: Recital, b: Recital) {
+  require a.done == b.done and a.typed == b.typed and a.words[..a.done] == b.words[..b.done]
+  require a.typed == 0 or a.words.get(a.done) == b.words.get(b.done)
+
+  claim a.shown() == b.shown()
 }
 
 pub fn Recital.verdict(self) -> Answer {

@@ -208,6 +208,8 @@ pub fn Tour.reveal(edit self) {
 // Keeps the slips of a finished recital, and leaves the item ready for its answer.
 pub fn Tour.keep_recital(edit self, edit house: House) {
   :reciting(recital) = @phase else panic("she isn't reciting")
+
+  // allow(slow-guard): It reads one item, once for each recital.
   house.set_weak_words(@landmark(house), recital.slips)
   if @is_run_through {
     var report = @report.take() else Report.new()

@@ -66,6 +66,10 @@ pub fn weak_stops(house: House, floor: Size) -> List<Stop> {
 
   var stops = List<Stop>()
   for line, landmark in house.floors[floor].route {
+    invariant every stop: Stop {
+      stops.has(stop) == (stop.floor == floor and stop.line < line and is_weak(house, stop))
+    }
+
     if not house.items[landmark].weak_words.is_empty() { stops.push(Stop { floor, line }) }
   }
 
