@@ -37,6 +37,7 @@
 - Every list is ordered, so a list of loose facts is walked in the order of its file too.
 - Unless she recites an item, she grades herself, and nothing checks her word that she recalled it.
 - Punctuation that stands alone shows with the word before it, unless it opens a bracket or a quotation. A symbol such as `+`, `$` or `²` counts as punctuation. A half-typed word shows as far as its last typed letter. The label shows only at the verdict, and so do the marks.
+- The room's picture gives way to a verdict whose item wouldn't fit below it.
 - A letter such as ß or œ may be typed as itself or as its two plain letters.
 - In a recital, Enter, Backspace and a paste do nothing. Nor does ← at the first stop, so the slips stand. `?` never shows the first letters, and a reminder stays until she leaves the stop. At the verdict, ← and → do nothing.
 - A recital that's thrown away leaves the old weak words, and isn't in the report. A verdict can open a door, as `y` can, even in a run-through.

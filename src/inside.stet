@@ -15,6 +15,10 @@ const quiet = Style { dim: true }
 // A smaller screen has no space for the picture as well as the words.
 const rows_for_scene = scene.height + 9
 
+// What the heading, the card's frame and the keys take from the screen.
+const rows_around_card = 4
+const columns_around_card = 4
+
 fn show_heading(house: House, tour: Tour) {
   stop = tour.stop()
   floor = house.floors[stop.floor]
@@ -55,6 +59,23 @@ pub fn handle_scrolling(name: Str, is_named: Bool) {
   if ui.is_pressed(:down, help: help) { ui.scroll_by(name, 1) }
 }
 
+fn item_runs(house: House, tour: Tour, text: Str, marked: [Size]) -> List<tui.Run> {
+  label = house.floors[tour.stop().floor].labels[tour.stop().line]
+  marks.runs(label, text, marked, Style { bold: true })
+}
+
+// The picture gives way to a verdict, if she'd otherwise have to scroll to see all of her slips.
+fn has_space_for_scene(house: House, tour: Tour, columns: Size, rows: Size) -> Bool {
+  if columns < scene.width or rows < rows_for_scene { return false }
+  if tour.phase is not :reciting(_) { return true }
+  card = tour.card(house)
+  text = card.text else return true
+
+  // The verdict takes a row, and a scrollbar may take a column.
+  item = tui.wrap(item_runs(house, tour, text, card.marks), scene.width - columns_around_card - 1)
+  1 + item.size <= rows - scene.height - rows_around_card
+}
+
 // Take the item's words only from its card, which is proved to hide them until they're revealed.
 fn show_card(house: House, tour: Tour, notice: Str) {
   card = tour.card(house)
@@ -65,11 +86,7 @@ fn show_card(house: House, tour: Tour, notice: Str) {
   handle_scrolling(name, is_named: is_verdict)
   ui.scroll(name, takes_focus: false, () => {
     ui.text(prompt(tour.phase), if card.text is none or is_verdict { Style {} } else { quiet })
-    if card.text is some(text) {
-      label = house.floors[tour.stop().floor].labels[tour.stop().line]
-      ui.styled_text(marks.runs(label, text, card.marks, Style { bold: true }))
-    }
-
+    if card.text is some(text) { ui.styled_text(item_runs(house, tour, text, card.marks)) }
     if not card.reminder.is_empty() { show_reminder(card.reminder) }
     if card.outline is some(outline) { ui.text(outline) }
     if not notice.is_empty() { ui.text(notice, quiet) }
@@ -164,7 +181,7 @@ fn edit_reminder(edit app: App, today: Day) {
 pub fn show(edit app: App, today: Day, columns: Size, rows: Size) {
   current = app.tour else return
   show_heading(app.house, current)
-  if columns >= scene.width and rows >= rows_for_scene {
+  if has_space_for_scene(app.house, current, columns, rows) {
     ui.canvas(height: :fixed(scene.height), (edit frame) => {
       scene.paint(edit frame, app.house, current, today, app.door_swing)
     })

@@ -122,3 +122,12 @@ test "her place stays in view, even beside a long reminder" {
   expect visitor.press("p").contains("Recalled")
   expect text.any(_ => visitor.press(down).contains("[{text[199]}]"))
 }
+
+test "the verdict on a long sentence has all of it in view, in place of the picture" {
+  var visitor = settled_with(address, :sentences, size: (80, each(22, 24)))
+  expect visitor.press("r{first_sentence_keys}").contains("╔════╗")
+  _ = visitor.press(" {right.repeat(8)}")
+  verdict = visitor.card("\t".repeat(82))
+  expect verdict.starts_with("Missed, with 82 slips in 82 words. [It] [is] [rather]")
+  expect verdict.ends_with("[from] [the] [earth].")
+}
