@@ -1,8 +1,7 @@
 # Notes
 
 ## Open questions
-- **What should a report say if she goes back and recites an item twice in one run-through?** It covers "the recitals that it recorded", so both count in its totals. The item is listed once, with every word that slipped either time, though its weak words are just the second recital's. The alternative is to count only the last.
-- **Do first letters still bar a recital once she has left the stop and come back?** They don't, since a hint ends when she moves on, and the item is hidden afresh. The alternative is to bar it for the rest of that walk.
+- **Should a lead-in give away a line that she has still to recall?** The ticket gives one at every hidden item but a list's first, and rule 5 keeps a placed item hidden until she has had her try. Rule 5 wins, so there's no lead-in if the line before is placed and due, and she hasn't answered it on this walk. That happens when she has skipped it or only just placed it, or when `w` passes it by. The alternative is to make lead-ins an exception to rule 5.
 
 ## Rules that must always hold
 1. Adding or removing material never moves one of my items from its landmark, or loses its reminder. When a list that I cut down is whole again, with no numbers or those that it had when it was last whole, each copy of a repeated line has its own landmark back.
@@ -18,6 +17,8 @@
 11. While I recite, no word is shown before I've typed it or asked for it.
 12. A recorded verdict changes that item's reviews exactly as `y` or `n` would, and changes no other item.
 13. An item's weak words are just those that I slipped on in its last recorded recital, unless it has been corrected since.
+14. A lead-in is never anything but the end of the line just before, in the same list.
+15. Seeing a lead-in changes nothing in my house.
 
 ## Other rules
 - A list is known by its file's name, without the folder or the extension. Another file with that name updates the same list if one of its lines is an item that the list has ever had, or corrects one. Otherwise it's refused, unless she has removed the list or `--split` asks for a different cut. Only a line that's in the list now can be corrected, so one that's nearly equal to a put-away line isn't enough. Nor does a corrected line's old text count, since it isn't kept.
@@ -42,6 +43,10 @@
 - In a recital, Enter, Backspace and a paste do nothing. Nor does ← at the first stop, so the slips stand. `?` never shows the first letters, and a reminder stays until she leaves the stop. At the verdict, ← and → do nothing.
 - A recital that's thrown away leaves the old weak words, and isn't in the report. A verdict can open a door, as `y` can, even in a run-through.
 - In a run-through, an item with no words is asked for as on a walk, and going back to a stop starts its recital afresh. The stops of `w` are fixed when it starts. Quitting shows no report.
+- If she goes back and recites an item twice in one run-through, both recitals count in the report's totals. The item is listed once, with every word that slipped either time, though its weak words are just the second recital's.
+- First letters bar a recital only until she leaves the stop. If she comes back, the item is hidden afresh, and she may recite it.
+- A line that's new or isn't due gives a lead-in even if she skipped it. So does one that has the same words as the hidden item, since each copy of a line is an item of its own.
+- A lead-in is above the card's prompt, which parts it from the words that she types. In a recital it's shown whole or not at all. It gives way to her place, and to the first row of a reminder that she has asked for, but the rest of a long reminder gives way to it.
 - The count of a list's items with weak words leaves out those that are put away.
 - A shut door doesn't stop her. She goes round it.
 - Today's walk takes the lists in the order that they were first loaded, and includes new items. An item that has just been placed is due at once.
