@@ -54,6 +54,28 @@ pub fn cut(text: Str) -> List<Word> {
   words
 }
 
+// What comes before the last `count` words, and before any punctuation that's joined to them.
+fn before_last(text: Str, count: Size) -> Str {
+  var rest = text
+  for _ in 0..count {
+    (to_last_letter, _) = unicode.split_suffix_where(rest, c => not is_typed(c))
+    rest = unicode.split_suffix_where(to_last_letter, c => not is_divider(c)).0
+  }
+
+  rest
+}
+
+// The last `count` words with their punctuation, and an ellipsis in front if there are more.
+pub fn ending(text: Str, count: Size) -> Text {
+  if not are_in(before_last(text, count)) { return text }
+
+  // A line may be huge, so this cuts just the words that are kept and the one before them.
+  from = before_last(text, count + 1).size
+  left_out = from + cut(text[from..])[0].text().size
+  (space, _) = unicode.split_prefix_where(text[left_out..], c => c.is_space())
+  "…" + text[left_out + space.size..]
+}
+
 // A character without its case or accent. Punctuation has no key, and œ has two.
 pub fn keys_for(c: Char) -> List<Char> {
   if is_typed(c) { text_search.fold("{c}").char_list() } else { [] }

@@ -34,6 +34,28 @@ test "cutting loses nothing, and leaves no letter outside a word" (signs: List<S
   expect words.all(word => not are_in(word.before + word.after) and not word.keys().is_empty())
 }
 
+fn last_two(text: Str) -> Text { ending(text, 2) }
+
+test last_two {
+  "to be"                => "to be"
+  "... to be --"         => "... to be --"
+  "not to be."           => "…to be."
+  "a battle-field there" => "…field there"
+  "hallow -- this one"   => "…this one"
+  "he said, “Go on!”"    => "…“Go on!”"
+  "il dit : « oui » ici" => "…« oui » ici"
+  "in 1,066 -- don't"    => "…1,066 -- don't"
+  "<= -- ?"              => "<= -- ?"
+}
+
+test "an ending has the last words of a recital" (signs: List<Sign>, other: Text, kept: u8) {
+  text = each(text_of(signs) + other, other + text_of(signs))
+  (words, count) = (cut(text), 1 + Int(kept % 8))
+  last = words.last_items(count).map(word => word.text()).join("")
+  (_, unspaced) = unicode.split_prefix_where(last, c => c.is_space())
+  expect ending(text, count) == if words.size > count { "…{unspaced}" } else { text }
+}
+
 fn keys_in(text: Str) -> Text { cut(text)[0].keys().map(key => "{key}").join("") }
 
 test keys_in {
