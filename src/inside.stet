@@ -49,6 +49,8 @@ fn prompt(phase: tour.Phase) -> Text {
   }
 }
 
+fn lead_in_runs(lead_in: Str) -> List<tui.Run> { [tui.Run { text: "After: {lead_in}" }] }
+
 fn show_reminder(reminder: Str) {
   ui.text("Your reminder: {reminder}", Style { color: :cyan, italic: true })
 }
@@ -65,10 +67,10 @@ fn item_runs(house: House, tour: Tour, text: Str, marked: [Size]) -> List<tui.Ru
 }
 
 // The picture gives way to a verdict, if she'd otherwise have to scroll to see all of her slips.
-fn has_space_for_scene(house: House, tour: Tour, columns: Size, rows: Size) -> Bool {
+fn has_space_for_scene(house: House, tour: Tour, today: Day, columns: Size, rows: Size) -> Bool {
   if columns < scene.width or rows < rows_for_scene { return false }
   if tour.phase is not :reciting(_) { return true }
-  card = tour.card(house)
+  card = tour.card(house, today)
   text = card.text else return true
 
   // The verdict takes a row, and a scrollbar may take a column.
@@ -77,14 +79,15 @@ fn has_space_for_scene(house: House, tour: Tour, columns: Size, rows: Size) -> B
 }
 
 // Take the item's words only from its card, which is proved to hide them until they're revealed.
-fn show_card(house: House, tour: Tour, notice: Str) {
-  card = tour.card(house)
+fn show_card(house: House, tour: Tour, today: Day, notice: Str) {
+  card = tour.card(house, today)
   is_verdict = tour.phase is :reciting(_)
 
   // A new name for each card makes it start from its top.
   name = "card {tour.at} {prompt(tour.phase)}"
   handle_scrolling(name, is_named: is_verdict)
   ui.scroll(name, takes_focus: false, () => {
+    if card.lead_in is some(lead_in) { ui.styled_text(lead_in_runs(lead_in)) }
     ui.text(prompt(tour.phase), if card.text is none or is_verdict { Style {} } else { quiet })
     if card.text is some(text) { ui.styled_text(item_runs(house, tour, text, card.marks)) }
     if not card.reminder.is_empty() { show_reminder(card.reminder) }
@@ -94,8 +97,8 @@ fn show_card(house: House, tour: Tour, notice: Str) {
 }
 
 // Only her words scroll here, so that a wrong key and her place are both in view.
-fn show_recital(house: House, tour: Tour, recital: Recital, notice: Str) {
-  card = tour.card(house)
+fn show_recital(house: House, tour: Tour, recital: Recital, today: Day, notice: Str) {
+  card = tour.card(house, today)
   ui.label(prompt(tour.phase), if recital.was_wrong { ui.theme().error } else { quiet })
   ui.with_size((_, rows) => {
     if not card.reminder.is_empty() {
@@ -181,7 +184,7 @@ fn edit_reminder(edit app: App, today: Day) {
 pub fn show(edit app: App, today: Day, columns: Size, rows: Size) {
   current = app.tour else return
   show_heading(app.house, current)
-  if has_space_for_scene(app.house, current, columns, rows) {
+  if has_space_for_scene(app.house, current, today, columns, rows) {
     ui.canvas(height: :fixed(scene.height), (edit frame) => {
       scene.paint(edit frame, app.house, current, today, app.door_swing)
     })
@@ -189,9 +192,9 @@ pub fn show(edit app: App, today: Day, columns: Size, rows: Size) {
 
   ui.panel(card_title(app.house, current), height: :fill, padding: (1, 0), () => {
     if current.phase is :reciting(recital) and not recital.is_finished() {
-      show_recital(app.house, current, recital, app.notice)
+      show_recital(app.house, current, recital, today, app.notice)
     } else {
-      show_card(app.house, current, app.notice)
+      show_card(app.house, current, today, app.notice)
     }
   })
 

@@ -10,7 +10,7 @@ test "a run-through starts a recital at each hidden item that has words" {
   var visitor = settled_with("Mars\n<=\nVenus")
   visitor.app.load("facts", "Mars\n<=\nPluto\nVenus")
   expect visitor.card("rma").ends_with(" Ma")
-  expect visitor.card("rs ").starts_with("What belongs here?")
+  expect visitor.card("rs ").starts_with("After: Mars What belongs here?")
   expect visitor.card(" y").ends_with("Pluto")
   expect visitor.card(" v").ends_with(" V")
 

@@ -1,9 +1,12 @@
 // Follows generated keys through recitals and run-throughs, beside a plain model.
 import ./schedule { Day, Schedule }
-import ./visitor { backspace, escape, left, right, settled_with }
+import ./visitor { backspace, card_on, escape, left, right, settled_with }
 
 // Just these words start with an x. The first line and the last are alike.
 const verses: [Str] = ["xab xac xad xaf", "<=", "xb xc xd xf xg xh xj xl xm xn", "xab xac xad xaf"]
+
+// What each of those gives the next as its lead-in.
+const endings: [Str] = ["xab xac xad xaf", "<=", "…xd xf xg xh xj xl xm xn"]
 
 // `finish` has enough right keys for any line.
 table Move  | keys: Str {
@@ -39,6 +42,7 @@ type Model {
   stage: Stage = :hidden,
   said: Size = 0,
   slips: Set<Size> = Set(),
+  answered: Set<Size> = Set(),
   correct: Int = 0,
   recited: Int = 0,
 }
@@ -56,6 +60,7 @@ fn Model.arrive(edit self, at: Size) {
 fn Model.answer(edit self, is_recalled: Bool, today: Day) {
   line = @stops[@at]
   @schedules[line] = @schedules[line].after(if is_recalled { :remembered } else { :missed }, today)
+  @answered.add(line)
   @arrive(@at + 1)
 }
 
@@ -99,9 +104,21 @@ fn Model.on_show(self) -> List<Text> {
   List.filled_by(words.size, at => if marked.has(at) { "[{words[at]}]" } else { copy words[at] })
 }
 
-// This leaves out an outline.
+fn Model.lead_in(self, today: Day) -> Text? {
+  line = @stops[@at]
+  if line == 0 or @stage is not :hidden | :outlined { return none }
+  is_waiting = @schedules[line - 1].due <= today and not @answered.has(line - 1)
+  if is_waiting { none } else { "After: {endings[line - 1]}" }
+}
+
+fn lead_in_on(screen: Str) -> Text? {
+  screen.lines().first_where(row => row.contains("After:")).map(row => card_on(row))
+}
+
+// This leaves out an outline and a lead-in.
 fn verse_words_on(screen: Str) -> List<Text> {
-  screen.words()
+  rest = screen.lines().filter(row => not row.contains("After:")).join("\n")
+  rest.words()
     .filter(word => word.trim_prefix("[").starts_with("x") and not word.has('_'))
     .map(word => "{word}")
 }
@@ -119,6 +136,7 @@ test "the words on the screen, the reviews and the weak words follow a plain mod
       ..model,
       stops,
       is_run_through: outing is not :practice,
+      answered: Set(),
       correct: 0,
       recited: 0,
     }
@@ -131,6 +149,7 @@ test "the words on the screen, the reviews and the weak words follow a plain mod
       if model.at == stops.size { break }
       expect screen.contains("stop {model.at + 1} of {stops.size}")
       expect verse_words_on(screen) == model.on_show()
+      expect lead_in_on(screen) == model.lead_in(visitor.today)
 
       if move is :next_day { visitor.today += 1 }
       model.make(move, visitor.today)

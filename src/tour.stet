@@ -10,6 +10,8 @@ import ./schedule { Answer, Day, Schedule }
 import ./walk { Stop }
 import ./words
 
+const lead_in_words = 8
+
 pub type Phase =
   | studying           // looking at a new item
   | recalling          // trying to think of a hidden one
@@ -24,6 +26,7 @@ pub type Tour {
   pub readonly at: Size = 0,
   pub readonly phase: Phase = :recalling,
   pub readonly hint: Hint = :nothing,
+  pub readonly answered: Set<Stop> = Set(),  // where she has had her try on this walk
   pub readonly placed: Size = 0,
   pub readonly remembered: Size = 0,
   pub readonly missed: Size = 0,
@@ -156,8 +159,20 @@ pub fn Tour.show_reminder(edit self) {
   @hint = :reminder
 }
 
-// What the screen may show of an item. `marks` are positions in the words of `text`.
+// The end of the line before hers. There's none while that line is itself waiting to be recalled,
+// since it would give the answer away.
+fn Tour.lead_in(self, house: House, today: Day) -> Text? {
+  Stop { floor, line } = @stop()
+  if line == 0 { return none }
+  previous = Stop { floor, line: line - 1 }
+  item = house.items[previous.landmark(house)]
+  if not item.is_new() and item.is_due(today) and not @answered.has(previous) { return none }
+  words.ending(item.text, lead_in_words)
+}
+
+// What the screen may show at a stop. `marks` are positions in the words of `text`.
 pub data Card {
+  lead_in: Text? = none,
   text: Text? = none,
   marks: List<Size> = [],
   reminder: Text = "",
@@ -165,24 +180,28 @@ pub data Card {
   recited: Text = "",
 }
 
-pub fn Tour.card(self, house: House) -> Card {
+pub fn Tour.card(self, house: House, today: Day) -> Card {
   claim @item_in(house) is some(item) and match @phase {
     :studying | :checking => result
       == Card { text: item.text, marks: item.weak_words, reminder: item.reminder }
     :reciting(recital) if recital.done == recital.words.size => result
       == Card { text: item.text, marks: recital.slips, reminder: item.reminder }
     :reciting(recital) => result == Card {
+      lead_in: @lead_in(house, today),
       recited: recital.shown(),
       reminder: if @hint is :nothing { "" } else { item.reminder },
     }
     :recalling if @hint is not :nothing => result.text is none
+      and result.lead_in == @lead_in(house, today)
       and result.recited == ""
       and result.reminder == item.reminder
       and (result.outline is none) == (@hint is :reminder)
+    :recalling => result == Card { lead_in: @lead_in(house, today) }
     else => result == Card {}
   }
 
   Item { text, reminder, weak_words, .. } = @item(house)
+  lead_in = @lead_in(house, today)
   match (@phase, @hint) {
     (:studying | :checking, _) => Card { text, marks: weak_words, reminder }
     (:reciting(recital), _) if recital.is_finished() => Card {
@@ -190,11 +209,12 @@ pub fn Tour.card(self, house: House) -> Card {
       marks: recital.slips,
       reminder,
     }
-    (:reciting(recital), :nothing) => Card { recited: recital.shown() }
-    (:reciting(recital), _) => Card { recited: recital.shown(), reminder }
-    (:recalling, :reminder) => Card { reminder }
-    (:recalling, :outline) => Card { reminder, outline: hints.outline(text) }
-    (:recalling, :nothing) | (:at_door | :over, _) => Card {}
+    (:reciting(recital), :nothing) => Card { lead_in, recited: recital.shown() }
+    (:reciting(recital), _) => Card { lead_in, recited: recital.shown(), reminder }
+    (:recalling, :nothing) => Card { lead_in }
+    (:recalling, :reminder) => Card { lead_in, reminder }
+    (:recalling, :outline) => Card { lead_in, reminder, outline: hints.outline(text) }
+    (:at_door | :over, _) => Card {}
   }
 }
 
@@ -232,6 +252,7 @@ pub fn Tour.answer(edit self, edit house: House, answer: Answer, today: Day) {
 
   was_open = @condition(house, today).is_open
   house.record(@landmark(house), answer, today)
+  @answered.add(@stop())
   match answer {
     :remembered => @remembered += 1
     :missed => @missed += 1

@@ -89,21 +89,29 @@ test "a reminder can be changed once the item is revealed" {
   expect visitor.app.house.items[1].reminder == "wings on heels"
 }
 
-// Counts a space as her try at a stop, until she moves from there.
+// Counts a space as her try at a stop, until she moves from there. The try lets that item be a
+// lead-in for the rest of the walk, and for as long as it isn't due.
 test "whatever she presses, a placed item is hidden until she has had her try" (choices: List<u8>) {
   var visitor = visitor_with("Mercury\nVenus\nEarth")
   _ = visitor.press("\r  {escape}")
-  var tried_at: Size? = none
+  var tried_at: Size? = none, tried_on_walk = Set<Text>()
   for choice in choices.first_items(40) {
     before = visitor.app.tour?.at
     keys = [" ", " ", "\r", "y", "n", "h", "p", escape, left, right][choice % 10]
     screen = visitor.press(keys)
     after = visitor.app.tour?.at
     if after != before { tried_at = none } else if keys == " " { tried_at = after }
+    if after is none { tried_on_walk = Set() }
     for _, item in visitor.app.house.items {
-      if screen.contains(item.text) {
+      lead_in = "After: {item.text}"
+      if screen.contains(lead_in) {
+        expect item.is_new() or not item.is_due(visitor.today) or tried_on_walk.has(item.text)
+      }
+
+      if screen.replace(lead_in, "").contains(item.text) {
         tour = visitor.app.tour else panic("an item shows outside")
         expect tour.item(visitor.app.house) == item and (item.is_new() or tried_at == tour.at)
+        if not item.is_new() { tried_on_walk.add(item.text) }
       }
     }
   }
