@@ -8,7 +8,8 @@ import ./marks
 import ./recital { Recital }
 import ./scene
 import ./schedule { Day }
-import ./tour { Tour }
+import ./tour { Card, Tour }
+import ./words
 
 const quiet = Style { dim: true }
 
@@ -97,8 +98,7 @@ fn show_card(house: House, tour: Tour, today: Day, notice: Str) {
 }
 
 // Only her words scroll here, so that a wrong key and her place are both in view.
-fn show_recital(house: House, tour: Tour, recital: Recital, today: Day, notice: Str) {
-  card = tour.card(house, today)
+fn show_typing(card: Card, tour: Tour, recital: Recital, notice: Str) {
   ui.label(prompt(tour.phase), if recital.was_wrong { ui.theme().error } else { quiet })
   ui.with_size((_, rows) => {
     if not card.reminder.is_empty() {
@@ -114,6 +114,27 @@ fn show_recital(house: House, tour: Tour, recital: Recital, today: Day, notice: 
       ui.text(card.recited, Style { bold: true })
       if not notice.is_empty() { ui.text(notice, quiet) }
     })
+  })
+}
+
+// The rows from her last word on, since punctuation may wrap below it.
+fn rows_for_place(recited: Str, columns: Size) -> Size {
+  // A scrollbar may take a column.
+  rows = tui.wrap([tui.Run { text: recited }], max(columns - 1, 0))
+  last = rows.find_last_where(row => row.any(run => words.are_in(run.text))) else return 1
+  rows.size - last
+}
+
+// A lead-in that's cut short wouldn't be the end of its line, so it's shown whole or not at all.
+fn show_recital(house: House, tour: Tour, recital: Recital, today: Day, notice: Str) {
+  card = tour.card(house, today)
+  lead_in = card.lead_in else return show_typing(card, tour, recital, notice)
+  runs = lead_in_runs(lead_in)
+  ui.with_size((columns, rows) => {
+    // The prompt comes first, as do her place and a row of the reminder that she has asked for.
+    needed = 1 + rows_for_place(card.recited, columns) + Int(tour.hint is :reminder)
+    if tui.wrap(runs, columns).size + needed <= rows { ui.styled_text(runs) }
+    show_typing(card, tour, recital, notice)
   })
 }
 

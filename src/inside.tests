@@ -70,7 +70,7 @@ test "a question mark shows her reminder and never the first letters, at no cost
   expect visitor.card("\rrm .,\r{backspace}") == "{typing} M"
   expect visitor.card("??") == "{typing} Your reminder: wings M"
   expect visitor.card("ercury").starts_with("Recalled, with 0 slips")
-  expect visitor.card(" r??") == "{typing} You have no reminder here."
+  expect visitor.card(" r??") == "After: Mercury {typing} You have no reminder here."
   expect visitor.card("{left}hr") == "{typing} Your reminder: wings"
 }
 

@@ -106,7 +106,8 @@ fn Model.on_show(self) -> List<Text> {
 
 fn Model.lead_in(self, today: Day) -> Text? {
   line = @stops[@at]
-  if line == 0 or @stage is not :hidden | :outlined { return none }
+  is_verdict = @stage is :reciting and @said == @words().size
+  if line == 0 or is_verdict or @stage is :revealed { return none }
   is_waiting = @schedules[line - 1].due <= today and not @answered.has(line - 1)
   if is_waiting { none } else { "After: {endings[line - 1]}" }
 }
