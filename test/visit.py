@@ -213,3 +213,18 @@ visit.press("\x1b", "2 of 3 words right")
 visit.press("\x1b", "50000 weak")
 visit.quit()
 print(f"reciting: {time.monotonic() - started:.1f} s")
+
+# A lead-in comes from the end of a huge line, and from a line of a huge list.
+started = time.monotonic()
+for folder, lines, lead_in in [
+    ("saga", [" ".join(facts), "The end"], "…number 49997 Fact number 49998 Fact number 49999"),
+    ("roll", facts, "Fact number 0"),
+]:
+    visit = open_with_weak_words(folder, lines, [1])
+    visit.press("p", f"stop 1 of {len(lines)}")
+    visit.press(" y", f"After: {lead_in}")
+    visit.press("rz", "Wrong key")
+    assert f"After: {lead_in}" in visit.screen()
+    visit.press("\x1b", "1 recalled")
+    visit.quit()
+print(f"lead-ins: {time.monotonic() - started:.1f} s")
