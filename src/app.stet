@@ -50,6 +50,12 @@ pub type App {
     @tour?.phase != :checking
       or @tour?.stop() == (old @tour)?.stop() and (old @tour)?.phase == :checking
   }
+  // A walk starts with no stop answered, and only an answer or a verdict adds one.
+  claim every method except [answer, record_verdict, take_step] {
+    if @tour is some(tour) {
+      tour.answered.is_empty() or tour.answered == (old @tour)?.answered
+    }
+  }
   // A recital is of the item at her stop, and gets further only by a key or by asking for a word.
   claim if @tour is some(tour) and tour.phase is :reciting(recital) {
     tour.item_in(@house) is some(item) and recital.words == words.cut(item.text)
@@ -192,7 +198,10 @@ pub fn App.remove_list(edit self, floor: Size) {
 // She's at the first of these stops, if there are any.
 spec fn App.has_set_out(self, stops: [Stop], is_run_through: Bool) -> Bool {
   tour = @tour else return stops.is_empty()
-  tour.stops == stops and tour.is_run_through == is_run_through and tour.has_arrived(0, @house)
+  tour.stops == stops
+    and tour.is_run_through == is_run_through
+    and tour.has_arrived(0, @house)
+    and tour.answered.is_empty()
 }
 
 // She's at the stop after the one in `before`, or outside if that was the last.
@@ -383,6 +392,7 @@ pub fn App.answer(edit self, answer: Answer, today: Day) {
     and was.phase is :checking
     and was.recorded(old @house, @house, answer, today)
     and (@has_left(was) or @is_still_at(was, :at_door))
+  claim if @tour is some(tour) { old @tour is some(was) and was.gains_answer(tour) }
 
   before = @tour else panic("she isn't on a walk")
   (floor, room) = (before.stop().floor, room_of(before.landmark(@house)))
@@ -411,6 +421,7 @@ pub fn App.record_verdict(edit self, today: Day) {
       weak_words: recital.slips,
     }
     and (@has_left(was) or @is_still_at(was, :at_door))
+  claim if @tour is some(tour) { old @tour is some(was) and was.gains_answer(tour) }
 
   verdict = @recital()?.verdict() else panic("she isn't reciting")
   @take_step((edit tour, edit house) => tour.keep_recital(edit house))

@@ -39,6 +39,7 @@ pub type Tour {
       and @at <= old @at + 1
       and (@phase is not :over or (old self).phase is :over or old @at + 1 == @stops.size)
   }
+  claim every method except [answer] { identical(@answered, old @answered) }
 
 // The landmark of the line that she has stopped at. This and the next are written out, so that a
 // slip in `landmark` or `item` can't hide behind them.
@@ -49,6 +50,28 @@ pub spec fn Tour.place_in(self, house: House) -> Landmark? {
 }
 
 pub spec fn Tour.item_in(self, house: House) -> Item? { house.items.get(try @place_in(house)) }
+
+// The item on the line just before hers, in the same list.
+spec fn Tour.item_before(self, house: House) -> Item? {
+  stop = @stops[@at]
+  floor = try house.floors.get(stop.floor)
+  house.items.get(try floor.route.get(stop.line - 1))
+}
+
+// The line before hers is placed and due, and she hasn't answered it on this walk.
+spec fn Tour.follows_untried(self, house: House, today: Day) -> Bool {
+  stop = @stops[@at]
+  @item_before(house)?.schedule is some(schedule)
+    and schedule.due <= today
+    and not any other in @answered { other.floor == stop.floor and other.line + 1 == stop.line }
+}
+
+// `after` has her answer at this stop as well as her earlier ones, and no others.
+pub spec fn Tour.gains_answer(self, after: Tour) -> Bool {
+  every stop: Stop {
+    after.answered.has(stop) == (@answered.has(stop) or stop == @stops[@at])
+  }
+}
 
 // She has just come to stop `at`. Its item is shown if it's new, and is otherwise hidden. In a
 // run-through she's at the start of its recital, if it has words.
@@ -85,6 +108,7 @@ pub spec fn Tour.recorded(self, before: House, after: House, answer: Answer, tod
 // Returns none if there's nowhere to go.
 pub fn Tour.start(take stops: List<Stop>, house: House, is_run_through: Bool = false) -> Tour? {
   claim (result is none) == (old stops).is_empty()
+  claim if result is some(tour) { tour.answered.is_empty() }
   claim if result is some(tour) {
     tour.stops == old stops and tour.is_run_through == is_run_through and tour.has_arrived(0, house)
   }
@@ -162,6 +186,11 @@ pub fn Tour.show_reminder(edit self) {
 // The end of the line before hers. There's none while that line is itself waiting to be recalled,
 // since it would give the answer away.
 fn Tour.lead_in(self, house: House, today: Day) -> Text? {
+  claim (result is none) == (@item_before(house) is none or @follows_untried(house, today))
+  claim if result is some(shown) {
+    @item_before(house) is some(before) and shown == words.ending(before.text, 8)
+  }
+
   Stop { floor, line } = @stop()
   if line == 0 { return none }
   previous = Stop { floor, line: line - 1 }
@@ -198,6 +227,13 @@ pub fn Tour.card(self, house: House, today: Day) -> Card {
       and (result.outline is none) == (@hint is :reminder)
     :recalling => result == Card { lead_in: @lead_in(house, today) }
     else => result == Card {}
+  }
+
+  // A lead-in never comes from anywhere else, and never spoils a review that's waiting for her.
+  claim if result.lead_in is some(shown) {
+    @item_before(house) is some(before)
+      and words.is_end_of(shown, before.text)
+      and not @follows_untried(house, today)
   }
 
   Item { text, reminder, weak_words, .. } = @item(house)
@@ -248,6 +284,7 @@ pub fn Tour.answer(edit self, edit house: House, answer: Answer, today: Day) {
   require @phase is :checking
 
   claim (old self).recorded(old house, house, answer, today)
+  claim (old self).gains_answer(self)
   claim @has_left(old self, house) or (@at == old @at and @phase is :at_door)
 
   was_open = @condition(house, today).is_open

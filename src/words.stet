@@ -65,8 +65,15 @@ fn before_last(text: Str, count: Size) -> Str {
   rest
 }
 
+// `shown` is all of the text, or an ellipsis and then its end.
+pub spec fn is_end_of(shown: Str, text: Str) -> Bool {
+  shown == text or shown.strip_prefix("…") is some(end) and text.ends_with(end)
+}
+
 // The last `count` words with their punctuation, and an ellipsis in front if there are more.
 pub fn ending(text: Str, count: Size) -> Text {
+  claim is_end_of(result, text)
+
   if not are_in(before_last(text, count)) { return text }
 
   // A line may be huge, so this cuts just the words that are kept and the one before them.
