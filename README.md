@@ -41,6 +41,11 @@ Each list has a floor, named after its file. To change a list, edit its file and
 
 `q` quits, except in a recital or at its verdict. Each recall in a row earns an item a longer rest: 1, 2, 4, 7, 14, 30, 60, 120, 240 and then 365 days. A missed item stays due, and starts again from 1.
 
+## Lead-ins
+At a hidden item, the card starts with the last eight words of the line before it in its list, as in `After: …on a great battle-field of that war.` It isn't a hint, so it costs nothing and doesn't bar a recital. It stays until you reveal the item or reach the verdict, unless a small screen needs the space for your place in a recital.
+
+A list's first item has none, nor does a new item. **Nor is there one while the line before is still waiting for you to recall it,** since that would give it away. That's a line that's placed and due, and that you haven't answered on this walk: you skipped it or only just placed it, or `w` passed it by.
+
 ## Reciting
 A recital checks you word by word, and shows each word once you've typed it. Words are divided by spaces, hyphens and dashes, and an item's label isn't recited. Type all the letters and digits of a word that has a digit, and of every word in an item of three words or fewer. Case, accents, spaces and punctuation don't matter. **A wrong word with the right first letter isn't caught.**
 
@@ -66,7 +71,8 @@ The proofs are about what the screen and the command line call, from the lines t
 - **Corrections are confined.** A correction changes only an item of the list that's being loaded, whose text has left that list. The item keeps its landmark and reminder, takes the text of a line that's new there, starts its reviews again, and has no weak words. Its old text isn't kept. Only adding or only removing lines corrects nothing. Telling a typo from a new line is only tested, and so is that the corrected item stays on the walk.
 - **The walk is complete and in order.** Today's walk has every item that's new or due, once, has no others, and takes each list in its order. If you place, answer or recite each item, you stop at each of those in turn, whatever your answers are. Skipping or going back moves you by just one stop.
 - **An answer goes to the item that you revealed,** and changes nothing else. Placing an item and writing a reminder also change just the item at your stop.
-- **A placed item is hidden** on its card until you reveal it or finish reciting it at that stop. Before that, the card has only the hints that you ask for and the words that you've recited. That the screen shows this card and no more, and what an outline leaves out, are only tested.
+- **A placed item is hidden** on its card until you reveal it or finish reciting it at that stop. Before that, the card has only its lead-in, the hints that you ask for and the words that you've recited. That the screen shows this card and no more, and what an outline leaves out, are only tested.
+- **A lead-in is the end of the line just before,** in the same list as it's now loaded. A hidden item's card has one until you reveal it or reach the verdict, unless there's no such line, or that line is placed and due and you haven't answered it on this walk. Working it out only reads the house, and moving between stops changes nothing there. That it has just eight words, and how it fits on the screen, are only tested.
 - **A recital shows nothing ahead.** It starts with no words shown, and gets further only by a right key or Tab. What it shows doesn't depend on the words that you haven't begun, or on how many there are. Cutting an item into words, which keys a word takes, and how much of a half-typed word shows are only tested.
 - **A verdict counts as `y` or `n` would,** for the item that you recited, and changes no other. It's recalled just when at most one word in ten slipped. Nothing else that you do in a recital changes the house.
 - **Weak words are your last recorded slips.** A wrong key or Tab makes just the word that you're at a slip, once, and nothing else makes one. Recording a verdict replaces the item's weak words with those slips, and only that or a correction changes them. `w` sets out for just the list's items that have some, in order. The marks on the screen and the report are only tested.
@@ -85,7 +91,7 @@ A damaged house is refused and left as it is, and the message gives the file's p
 For those four, the message also says what the first fault is, and names the list or the landmark's number. Its wording is only tested. The program is proved never to build a house with one of the first three, and checks for the last each time that it records a verdict. There's no checksum, so damage that leaves a possible house, such as a changed letter or date, isn't noticed.
 
 ## What's only tested
-- The screens and keys. A plain model follows generated keys, and checks which stop is on the screen and which item each key changed. Another follows recitals and run-throughs, and checks the words on the screen, the reviews and the weak words.
+- The screens and keys. A plain model follows generated keys, and checks which stop is on the screen and which item each key changed. Another follows recitals and run-throughs, and checks the words on the screen, the lead-in, the reviews and the weak words.
 - Cutting text into items, and the local date.
 - Saving, which is tried with signals, kills, power cuts and a failing disk.
 - Speed. A script runs the built program on lists of 50,000 lines and more, including very repetitive ones.
